@@ -1,0 +1,3 @@
+# dutylog
+
+A driver's duty recorder for Linux, which survives power cuts and a wrong clock.
