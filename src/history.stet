@@ -1,0 +1,114 @@
+// Works out what the driver was doing between entries. Only their order matters here, and no clock.
+import ./entries { Duty, Entry }
+
+pub table Status | title: Str {
+  driving        | "driving"
+  rest           | "rest"
+  undeclared     | "unknown (no duty given)"
+  off            | "unknown (recorder off)"
+  lost           | "unknown (entries lost)"
+}
+
+// Whether an entry's elapsed time counts from the same boot as that of the entry before it.
+pub type Boot = same | new | unsure
+
+// The time up to an entry from an earlier one, all of which has one status.
+pub data Leg { status: Status, boot: Boot, end: Entry }
+
+// A log without the heartbeats that change nothing. Each leg begins where the one before it ends.
+pub type History {
+  pub readonly first: Entry,
+  pub readonly legs: List<Leg> = [],
+  duty: Duty?,     // what the driver was doing at the last entry
+  boot_id: Text?,  // none if the last startup's first entry is lost
+}
+
+pub fn History.new(first: Entry) -> History {
+  History { first, duty: duty_after(first, none), boot_id: boot_id_of(first) }
+}
+
+pub fn History.last(self) -> read Entry { @legs.last()?.end else @first }
+
+fn boot_id_of(entry: Entry) -> Text? {
+  if entry.event is :start(id) { id } else { none }
+}
+
+fn duty_after(entry: Entry, before: Duty?) -> Duty? {
+  if entry.event is :duty(given) { given } else { before }
+}
+
+// Says why the recorder can't vouch for the time between two entries, or returns none if it can.
+fn interruption(last: Entry, next: Entry) -> Status? {
+  if next.startup != last.startup {
+    if next.startup - 1 == last.startup and next.number == 1 { :off } else { :lost }
+  } else if next.number - 1 != last.number {
+    :lost
+  } else if last.event is :stop or next.event is :resume | :start(_) {
+    :off
+  } else {
+    none
+  }
+}
+
+fn status_of(duty: Duty?) -> Status {
+  match duty {
+    some(:driving) => :driving
+    some(:rest) => :rest
+    none => :undeclared
+  }
+}
+
+fn History.boot_before(self, next: Entry) -> Boot {
+  if next.startup != @last().startup {
+    (some(last_id), some(next_id)) = (@boot_id, boot_id_of(next)) else return :unsure
+    if last_id != next_id { return :new }
+  }
+
+  // Elapsed time can go back within a boot if a virtual machine is restored.
+  if next.elapsed >= @last().elapsed { :same } else { :unsure }
+}
+
+// Adds the next entry of the log.
+pub fn History.add(edit self, entry: Entry) {
+  claim @legs.last() is some(leg) and leg.end == entry
+
+  // Time counts as driving or rest only if the recorder was on and had been told that duty.
+  claim @legs.last() is some(leg)
+    and (leg.status is :rest) == (was_on(old @last(), entry) and old @duty is some(:rest))
+    and (leg.status is :driving) == (was_on(old @last(), entry) and old @duty is some(:driving))
+
+  // A duty lasts until another is given, but doesn't outlast an interruption.
+  claim if entry.event is :duty(given) {
+    @duty == given
+  } else if was_on(old @last(), entry) {
+    @duty == old @duty
+  } else {
+    @duty is none
+  }
+
+  // Earlier time keeps its status and its place.
+  claim old @legs.size <= @legs.size <= old @legs.size + 1
+  claim every i in 0..@legs.size - 1 { @legs[i] == (old @legs)[i] }
+  claim every i in 0..old @legs.size { @legs[i].status == (old @legs)[i].status }
+
+  interrupted = interruption(@last(), entry)
+  leg = Leg { status: interrupted else status_of(@duty), boot: @boot_before(entry), end: entry }
+  if entry.startup != @last().startup { @boot_id = boot_id_of(entry) }
+  @duty = duty_after(entry, if interrupted is none { @duty } else { none })
+
+  if interrupted is none and @legs.last() is some(last) and last.runs_into(leg) { _ = @legs.pop() }
+  @legs.push(leg)
+}
+
+// Whether the entry between two legs can be left out. A clock reading never can.
+fn Leg.runs_into(self, next: Leg) -> Bool {
+  @status == next.status and @boot is :same and next.boot is :same and @end.event is not :clock(_)
+}
+
+// Whether the recorder was running for the whole time between two entries, and saved no others.
+spec fn was_on(last: Entry, next: Entry) -> Bool {
+  next.startup == last.startup
+    and next.number == last.number + 1
+    and last.event is not :stop
+    and next.event is :duty(_) | :clock(_) | :alive | :stop
+}
