@@ -62,6 +62,26 @@ fn sooner(a: Int?, b: Int?) -> Int? {
 fn plus(a: Int?, b: Int?) -> Int? { (try a) + (try b) }
 fn minus(a: Int?, b: Int?) -> Int? { (try a) - (try b) }
 
+pub fn Length.widened(self, error: Size) -> Length {
+  Length { shortest: max(@shortest - error, 0), longest: plus(@longest, error) }
+}
+
+pub fn Length.followed_by(self, next: Length) -> Length {
+  Length { shortest: @shortest + next.shortest, longest: plus(@longest, next.longest) }
+}
+
+// Narrows a length by when it started and ended, which mustn't contradict it.
+pub fn Length.between(self, start: Window, end: Window) -> Length {
+  claim every from: Int, to: Int {
+    if start.allows(from) and end.allows(to) and @allows(to - from) { result.allows(to - from) }
+  }
+
+  Length {
+    shortest: max(@shortest, minus(end.earliest, start.latest) else @shortest),
+    longest: sooner(@longest, minus(end.latest, start.earliest)),
+  }
+}
+
 fn Window.narrowed_by_previous(self, previous: Window, gap: Length) -> Window {
   Window {
     earliest: later(@earliest, plus(previous.earliest, gap.shortest)),

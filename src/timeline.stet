@@ -1,0 +1,97 @@
+// Puts a history on the real timeline, using its elapsed times and its clock readings.
+import ./entries { Elapsed, Entry }
+import ./history { History, Leg, Status }
+import ./placement { Length, Window }
+
+// How far the elapsed time may be off, in parts per million.
+pub type Drift = Int where 0 <= it <= max_drift
+
+// This allows for chrony, which changes the clock's speed by up to a twelfth to correct it.
+pub const max_drift = 100_000
+
+// The kernel measures sleep by reading a clock with whole seconds before it and after it.
+const sleep_error_ms = 2000
+
+// A time with one status, from one entry to a later one. `from` and `to` are their labels.
+pub data Stretch {
+  status: Status,
+  from: Text,
+  to: Text,
+  start: Window,
+  end: Window,
+  length: Length,
+}
+
+pub spec fn Stretch.allows(self, start: Int, end: Int) -> Bool {
+  @start.allows(start) and @end.allows(end) and @length.allows(end - start)
+}
+
+pub data Timeline { stretches: List<Stretch> }
+
+// Returns how much time really passed while the computer counted this many milliseconds.
+pub fn real_length(counted: Elapsed, drift: Drift) -> Length {
+  claim every real: Int {
+    if (real - counted).abs() * 1_000_000 <= counted * drift { result.allows(real) }
+  }
+
+  error = (counted * drift).ceil_div(1_000_000)
+  Length { shortest: counted - error, longest: counted + error }
+}
+
+fn length_of(start: Entry, leg: Leg, drift: Drift) -> Length {
+  match leg.boot {
+    :same => {
+      length = real_length(leg.end.elapsed - start.elapsed, drift)
+      if leg.status is :off | :lost { length.widened(sleep_error_ms) } else { length }
+    }
+    // The computer booted after the earlier entry, and has been counting since then.
+    :new => Length { shortest: real_length(leg.end.elapsed, drift).shortest, longest: none }
+    :unsure => Length { shortest: 0, longest: none }
+  }
+}
+
+fn reading_of(entry: Entry) -> Window {
+  :clock(reading) = entry.event else return Window {}
+  Window { earliest: reading.earliest, latest: reading.latest }
+}
+
+// Makes this stretch cover the one that comes straight after it too.
+fn Stretch.extend(edit self, next: Stretch) {
+  claim every start: Int, middle: Int, end: Int {
+    if (old self).allows(start, middle) and next.allows(middle, end) { @allows(start, end) }
+  }
+
+  (@to, @end, @length) = (next.to, next.end, @length.followed_by(next.length))
+}
+
+pub fn Timeline.new(log: History, drift: Drift) -> Timeline {
+  var marks: List<Entry> = [log.first]
+  for leg in log.legs { marks.push(leg.end) }
+
+  gaps = List.filled_by(log.legs.size, i => length_of(marks[i], log.legs[i], drift))
+  windows = placement.place(marks.map(reading_of), gaps)
+
+  var stretches = List<Stretch>()
+  for i, leg in log.legs {
+    stretch = Stretch {
+      status: leg.status,
+      from: marks[i].label(),
+      to: leg.end.label(),
+      start: windows[i],
+      end: windows[i + 1],
+      length: gaps[i],
+    }
+
+    if edit stretches.last() is some(last) and last.status == stretch.status {
+      last.extend(stretch)
+    } else {
+      stretches.push(stretch)
+    }
+  }
+
+  for edit stretch in stretches {
+    stretch.length = stretch.length.between(stretch.start, stretch.end)
+  }
+
+  Timeline { stretches }
+}
