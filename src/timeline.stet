@@ -1,4 +1,5 @@
 // Puts a history on the real timeline, using its elapsed times and its clock readings.
+import ./disputes
 import ./entries { Elapsed, Entry }
 import ./history { History, Leg, Status }
 import ./placement { Length, Window }
@@ -26,7 +27,10 @@ pub spec fn Stretch.allows(self, start: Int, end: Int) -> Bool {
   @start.allows(start) and @end.allows(end) and @length.allows(end - start)
 }
 
-pub data Timeline { stretches: List<Stretch> }
+pub data Timeline {
+  stretches: List<Stretch>,
+  set_aside: List<Entry>,  // the clock readings that others contradict
+}
 
 // Returns how much time really passed while the computer counted this many milliseconds.
 pub fn real_length(counted: Elapsed, drift: Drift) -> Length {
@@ -69,7 +73,12 @@ pub fn Timeline.new(log: History, drift: Drift) -> Timeline {
   for leg in log.legs { marks.push(leg.end) }
 
   gaps = List.filled_by(log.legs.size, i => length_of(marks[i], log.legs[i], drift))
-  windows = placement.place(marks.map(reading_of), gaps)
+  var known = marks.map(reading_of)
+  outvoted = disputes.outvoted(known, gaps)
+  for position in outvoted { known[position] = Window {} }
+
+  windows = placement.place(known, gaps)
+  if windows.any(window => window.is_empty()) { panic("the readings that stand all agree") }
 
   var stretches = List<Stretch>()
   for i, leg in log.legs {
@@ -93,5 +102,5 @@ pub fn Timeline.new(log: History, drift: Drift) -> Timeline {
     stretch.length = stretch.length.between(stretch.start, stretch.end)
   }
 
-  Timeline { stretches }
+  Timeline { stretches, set_aside: outvoted.map(position => marks[position]) }
 }

@@ -1,3 +1,4 @@
+import ./entries { Reading }
 import ./trips { Step, Trip }
 
 fn has(window: Window, moment: Int) -> Bool {
@@ -46,4 +47,14 @@ test "without them, it lasted at least as long as the boot took" {
 
 test "sleep is measured less exactly" {
   expect stretches_of([:sleep(1)])[0].length == Length { shortest: 57_994, longest: 62_006 }
+}
+
+test "a reading from years ago is set aside, and moves nothing" {
+  good = Step.read_clock(500, 500)
+  var trip = Trip([good, :change(:driving), :go_on(60), :go_on(60), :change(:rest), good])
+  expected = Timeline(trip.history(), trips.drift).stretches
+
+  trip.facts[3].entry.event = :clock(Reading { earliest: 1000, latest: 2000 })
+  expect Timeline(trip.history(), trips.drift)
+    == Timeline { stretches: expected, set_aside: [trip.facts[3].entry] }
 }

@@ -1,0 +1,61 @@
+fn at(moment: Int) -> Window { Window { earliest: moment, latest: moment } }
+
+const ten = Length { shortest: 10, longest: 10 }
+const power_cut = Length { shortest: 1, longest: none }
+
+test "a stray reading is outvoted, wherever it comes and whichever way it's wrong" {
+  stray = each(0..3)
+  var known = [at(1000), at(1010), at(1020)]
+  known[stray] = at(each(5, 99_999))
+  expect outvoted(known, [ten, ten]) == [stray]
+}
+
+test "in a tie, neither reading is believed" {
+  expect outvoted([at(1000), at(5)], [power_cut]) == [0, 1]
+}
+
+test "a power cut may last any time" {
+  expect outvoted([at(1000), at(99_999)], [power_cut]).is_empty()
+}
+
+type Small = Int where 0 <= it <= 4
+type Hour = Int where 0 <= it <= 30
+data Sample { reading: (Hour, Small)?, shortest: Small, slack: Small? }
+
+test "agrees with comparing every pair, and what stands can all be true" (samples: List<Sample>) {
+  gaps = samples.map(sample => {
+    Length {
+      shortest: sample.shortest,
+      longest: sample.slack.map(slack => sample.shortest + slack),
+    }
+  })
+
+  var known = samples.map(sample => {
+    (low, width) = sample.reading else return Window {}
+    Window { earliest: low, latest: low + width }
+  })
+
+  known.push(at(20))
+  positions = List.filled_by(known.size, i => i)
+  rivals = positions.map(i => positions.filter(j => clash(known, gaps, min(i, j), max(i, j))))
+  expected = positions.filter(i => rivals[i].any(j => rivals[j].size <= rivals[i].size))
+  expect outvoted(known, gaps) == expected
+
+  for position in expected { known[position] = Window {} }
+  expect not placement.place(known, gaps).any(window => window.is_empty())
+}
+
+// Tries every pair of times that the two readings allow.
+fn clash(known: [Window], gaps: [Length], first: Int, second: Int) -> Bool {
+  (some(a), some(b)) = (known[first].earliest, known[first].latest) else return false
+  (some(c), some(d)) = (known[second].earliest, known[second].latest) else return false
+  shortest = gaps[first..second].sum(gap => gap.shortest)
+  longest = gaps[first..second].sum(gap => gap.longest else 1000)
+  for from in a..=b {
+    for to in c..=d {
+      if shortest <= to - from <= longest { return false }
+    }
+  }
+
+  true
+}
