@@ -1,0 +1,75 @@
+import ./entries { Duty }
+import ./placement { Length, Window }
+import ./timeline { Timeline }
+import ./trips { Step, Trip }
+
+const short_day = Day { start: 100, end: 200 }
+
+// Makes a stretch of an exact length, which starts in this window.
+fn sliding(status: Status, earliest: Int?, latest: Int?, length: Int) -> Stretch {
+  Stretch {
+    status,
+    from: "",
+    to: "",
+    start: Window { earliest, latest },
+    end: Window {
+      earliest: earliest.map(at => at + length),
+      latest: latest.map(at => at + length),
+    },
+    length: Length { shortest: length, longest: length },
+  }
+}
+
+fn driven(earliest: Int?, latest: Int?, length: Int) -> (Int, Int) {
+  driving = short_day.totals([sliding(:driving, earliest, latest, length)]).driving
+  (driving.least, driving.most)
+}
+
+test "a stretch that's surely inside the day counts in full, however vague its start" {
+  expect driven(100, 190, 10) == (10, 10)
+}
+
+test "a stretch near midnight counts for as little and as much as it may" {
+  expect driven(85, 95, 20) == (5, 15)
+  expect driven(190, 210, 20) == (0, 10)
+  expect driven(0, 50, 500) == (100, 100)
+  expect driven(80, 80, 20) == (0, 0) and driven(200, 200, 20) == (0, 0)
+}
+
+test "a stretch with no date may be in any day that isn't ruled out" {
+  expect driven(none, none, 20) == (0, 20)
+  expect driven(none, 90, 20) == (0, 10)
+  expect driven(200, none, 20) == (0, 0)
+}
+
+test "time off is unknown, and so is time outside the log" {
+  expect short_day.totals([sliding(:rest, 110, 110, 10), sliding(:off, 120, 120, 50)]) == Totals {
+    driving: Amount { least: 0, most: 0 },
+    rest: Amount { least: 10, most: 10 },
+    unknown: Amount { least: 90, most: 90 },
+  }
+}
+
+fn true_total(trip: Trip, duty: Duty, day: Day) -> Int {
+  var total = 0
+  for i in 1..trip.facts.size {
+    from = trip.facts[i - 1].at.clamp(day.start, day.end)
+    if trip.facts[i].duty == duty { total += trip.facts[i].at.clamp(day.start, day.end) - from }
+  }
+
+  total
+}
+
+test "each day of a simulated trip has its true totals within those shown" (steps: List<Step>) {
+  trip = Trip(steps)
+  stretches = Timeline(trip.history(), trips.drift).stretches
+  length = 24h.ms()
+  for start in 1_799_900_000_000..=trip.facts[trip.facts.size - 1].at by length {
+    day = Day { start, end: start + length }
+    shown = day.totals(stretches)
+    (driving, rest) = (true_total(trip, :driving, day), true_total(trip, :rest, day))
+    expect 0 <= shown.driving.least <= driving <= shown.driving.most <= length
+    expect 0 <= shown.rest.least <= rest <= shown.rest.most <= length
+    expect 0 <= shown.unknown.least <= length - driving - rest <= shown.unknown.most <= length
+  }
+}
