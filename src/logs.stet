@@ -1,0 +1,92 @@
+// The log on disk: a folder with one file for each startup. No startup writes after another's
+// bytes, so a line that was torn by a power cut needs no repair, and can't harm a later one.
+import io
+import ./entries { Elapsed, Entry, Event, Serial }
+import ./history { History }
+
+// Only one entry is ever unsynced, and no line that the recorder writes is longer than this.
+const max_torn_bytes = 192
+
+pub fn file_name(startup: Int) -> Text { "{startup.zero_pad(6)}.log" }
+
+fn startup_named(name: Str) -> Serial? {
+  startup = try Serial.of(try name.trim_suffix(".log").to_int())
+  if name == file_name(startup) { startup } else { none }
+}
+
+fn startups_in(folder: Path) -> List<Serial> {
+  io.list_names(folder).filter_map(name => startup_named(name)).sorted()
+}
+
+// Adds the entries of one startup.
+pub unique type Writer { file: io.Appender, startup: Serial, next_number: Serial = 1 }
+
+// Begins the next startup. The caller has to keep other recorders out of the folder.
+pub fn Writer.begin(folder: Path) -> Writer {
+  var startup = startups_in(folder).last() else 1
+
+  // An empty file is used again, so that restarting on a full disk doesn't pile them up.
+  if io.stat("{folder}/{file_name(startup)}") is some(last) and last.size > 0 {
+    startup = startup.checked_add(1) else fail io.error(folder, :too_large)
+  }
+
+  file = io.open_appender("{folder}/{file_name(startup)}", wait: 0s, append_only: true)
+  Writer { file, startup }
+}
+
+// Returns the entry once it would survive a power cut. Don't use the Writer again after a failure.
+pub fn Writer.save(edit self, elapsed: Elapsed, event: Event) -> Entry {
+  claim if succeeds {
+    result == Entry { startup: old @startup, number: old @next_number, elapsed, event }
+      and @next_number == old @next_number + 1
+      and @file.added == old @file.added + result.line().bytes + ['\n']
+      and @file.synced_size == @file.size
+  }
+
+  entry = Entry { startup: @startup, number: @next_number, elapsed, event }
+  @file.add(entry.line().into_bytes() + ['\n'])
+  @file.sync()
+  @next_number += 1
+  entry
+}
+
+pub type Flaw = damaged(startup: Int) | missing(first: Int, last: Int)
+
+// `history` is none if there are no entries.
+pub data Contents { history: History? = none, flaws: List<Flaw> = [] }
+
+fn Contents.add(edit self, entry: Entry) {
+  if edit @history is some(log) { log.add(entry) } else { @history = History(entry) }
+}
+
+fn Contents.read_startup(edit self, folder: Path, startup: Serial) {
+  var last_number = 0, skipped_bytes = 0, is_damaged = false
+  io.open("{folder}/{file_name(startup)}").into_reader().each_line(line => {
+    if entries.parse(line) is some(entry)
+        and entry.startup == startup
+        and entry.number > last_number {
+      if skipped_bytes > 0 or entry.number - 1 != last_number { is_damaged = true }
+      last_number = entry.number
+      @add(entry)
+    } else {
+      skipped_bytes += line.size + 1
+    }
+  })
+
+  if is_damaged or skipped_bytes > max_torn_bytes { @flaws.push(:damaged(startup)) }
+}
+
+// Reads every entry that's whole. This takes no lock, so that it never holds the recorder up.
+pub fn read(folder: Path) -> Contents uses files.read, Stdin {
+  var contents = Contents {}
+  startups = startups_in(folder)
+  for i, startup in startups {
+    if i > 0 and startups[i - 1] != startup - 1 {
+      contents.flaws.push(:missing(startups[i - 1] + 1, startup - 1))
+    }
+
+    contents.read_startup(folder, startup)
+  }
+
+  contents
+}
