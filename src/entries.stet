@@ -29,6 +29,13 @@ pub data Entry { startup: Serial, number: Serial, elapsed: Elapsed, event: Event
 
 pub Entry is Json { is_saved = true }
 
+// Returns none if the times are out of range.
+pub fn reading_between(earliest: Int, latest: Int) -> Reading? {
+  require earliest <= latest
+
+  Reading { earliest: try UnixTime.of(earliest), latest: try UnixTime.of(latest) }
+}
+
 // Names the entry for people, as in "3.17" for the 17th entry of the third startup.
 pub fn Entry.label(self) -> Text { "{@startup}.{@number}" }
 

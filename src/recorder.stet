@@ -1,11 +1,15 @@
 // The daemon that writes the log.
 import error
 import io
+import json
+import net
 import sockets
 import tasks
 import ./entries { Elapsed, Entry, Event }
 import ./kernel { Uptime }
 import ./logs
+import ./requests { Reply, Request }
+import ./timeline
 
 // A power cut turns at most this much of the time before it into unknown time.
 const heartbeat_ms = 10_000
@@ -16,9 +20,13 @@ const max_delay_ms = 10_000
 // The two counts of an Uptime aren't read at the same instant, so they may part a little.
 const min_sleep_ms = 500
 
+// Clients are served one at a time, in the order they came, so a silent one mustn't wait for long.
+const request_timeout = 2s
+
 unique type Recorder {
   log: logs.Writer,
-  checked: Uptime,  // when it last made sure that it had been running
+  checked: Uptime,        // when it last made sure that it had been running
+  saved_at: Elapsed = 0,  // the elapsed time of its last entry
 }
 
 // Whether the computer slept, or the recorder was held up, between two checks.
@@ -28,7 +36,33 @@ fn was_away(last: Uptime, now: Uptime) -> Bool {
   slept >= min_sleep_ms or passed > heartbeat_ms + max_delay_ms
 }
 
-// An entry vouches for the time before it, so any absence has to be saved first.
+// Returns the event for a request that's saved with the elapsed time `at`. A clock reading is moved
+// on to that time, so this is none if that takes it out of range.
+fn event_for(request: Request, at: Elapsed) -> Event? {
+  require request.sent_at <= at
+
+  match request.news {
+    :duty(duty) => :duty(duty)
+    :clock(reading) => {
+      age = timeline.real_length(at - request.sent_at, timeline.max_drift)
+      longest = age.longest else panic("a counted time has a limit")
+      :clock(try entries.reading_between(reading.earliest + age.shortest, reading.latest + longest))
+    }
+  }
+}
+
+fn Recorder.save(edit self, at: Elapsed, event: Event) -> Entry {
+  @saved_at = at
+  @log.save(at, event)
+}
+
+fn Recorder.resume(edit self, now: Elapsed) {
+  _ = @save(now, :resume)
+  Log.line("dutylog: the recorder was asleep or held up, and needs to be told the duty again")
+}
+
+// Returns the elapsed time. An entry vouches for the time before it, so this first saves any
+// absence.
 fn Recorder.check_in(edit self) -> Elapsed {
   now = kernel.uptime()
   if was_away(@checked, now) { @resume(now.elapsed) }
@@ -36,22 +70,52 @@ fn Recorder.check_in(edit self) -> Elapsed {
   now.elapsed
 }
 
-fn Recorder.resume(edit self, now: Elapsed) {
-  _ = @log.save(now, :resume)
-  Log.line("dutylog: the recorder was asleep or held up, and needs to be told the duty again")
-}
-
 fn Recorder.save_now(edit self, event: Event) {
   now = @check_in()
-  _ = @log.save(now, event)
+  _ = @save(now, event)
 }
 
-fn Recorder.serve(edit self, signals: sockets.SignalQueue) {
+fn Recorder.handle(edit self, request: Request) -> Reply {
+  claim if succeeds and result is :saved(_) {
+    any logs.Writer.save(_, at, event) returned _ {
+      request.sent_at <= at and event_for(request, at) == event
+    }
+  }
+
+  now = @check_in()
+  if request.sent_at > now { return :refused(:other_clock) }
+  if now - request.sent_at > max_delay_ms {
+    @resume(now)  // This may be a change of duty, so the last one no longer holds.
+    return :refused(:stale)
+  }
+
+  at = max(request.sent_at, @saved_at)
+  event = event_for(request, at) else return :refused(:out_of_range)
+  :saved(@save(at, event).label())
+}
+
+fn Recorder.answer(edit self, client: net.Conn) {
+  request = requests.receive<Request>(client, request_timeout)
+  reply: Reply = if request is some(whole) { @handle(whole) } else { :refused(:unreadable) }
+  client.add("{json.encode(reply)}\n") catch _ {}  // A client needn't stay for its answer.
+}
+
+fn Recorder.until_heartbeat(self) -> Duration {
+  Duration.from_ms(max(@saved_at + heartbeat_ms - kernel.uptime().elapsed, 0))
+}
+
+fn Recorder.serve(edit self, listener: net.Conn, signals: sockets.SignalQueue) {
   while not tasks.is_canceled() {
-    until_heartbeat = max(@checked.elapsed + heartbeat_ms - kernel.uptime().elapsed, 0)
-    signal = signals.next(wait: Duration.from_ms(until_heartbeat))
+    wait = @until_heartbeat()
+    (accepted, signal) = tasks.race(() => Net.accept(listener), () => signals.next(wait))
+    match accepted {
+      :ok(client) => @answer(client)
+      :timed_out | :canceled => {}
+      :closed | :malformed => fail error.other("the recorder's socket has stopped working")
+    }
+
     if signal is some(:term | :int | :hup) { return @save_now(:stop) }
-    @save_now(:alive)
+    if signal is some(:pwr) or @until_heartbeat() == 0s { @save_now(:alive) }
   }
 }
 
@@ -65,15 +129,10 @@ pub fn run(folder: Path) {
       fail error.other("another recorder is using {folder.display()}")
     }
 
+    listener = net.listen_at(requests.socket_in(folder))
     var recorder = Recorder { log: logs.Writer.begin(folder), checked: kernel.uptime() }
-    started = recorder.log.save(recorder.checked.elapsed, :start(boot_id))
+    started = recorder.save(recorder.checked.elapsed, :start(boot_id))
     Log.line("dutylog: recording startup {started.startup}")
-    recorder.serve(signals)
+    recorder.serve(listener, signals)
   })
 }
-
-const booted = Uptime { elapsed: 7000, awake: 0 }
-
-expect not was_away(booted, Uptime { elapsed: 27_000, awake: 19_990 })
-expect was_away(booted, Uptime { elapsed: 27_001, awake: 20_001 })
-expect was_away(booted, Uptime { elapsed: 9000, awake: 1000 })

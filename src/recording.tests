@@ -1,9 +1,14 @@
 // These tests run the real recorder on a simulated machine.
 import server/scenarios {
-  CommandResult, HostProcess, main_host, power_loss, read_file, read_file_bytes, run_command,
-  set_disk_fault, start_command, wait,
+  CommandResult, HostProcess, main_host, move_clock, power_loss, read_file, read_file_bytes,
+  run_command, set_disk_fault, start_command, wait,
 }
+import json
+import net
+import tasks
 import ./entries { Entry }
+import ./kernel
+import ./requests { Reply, Request }
 import ./logs
 import ./main
 
@@ -77,5 +82,122 @@ test "a recorder that can't save stops" {
     recorder = start_recorder()
     set_disk_fault(each(:full, :error))
     expect recorder.wait_for_exit(11s) == 1
+  })
+}
+
+test "changes and readings are saved in order, however the date jumps" {
+  with_truck(() => {
+    _ = start_recorder()
+    expect run_command("drive log") == CommandResult { stdout: "saved 1.2\n" }
+    move_clock(24h * -3000)
+    wait(3s)
+    expect run_command("rest log") == CommandResult { stdout: "saved 1.3\n" }
+    expect story(1) == `0 start("first"), 1 duty(driving), 4 duty(rest)`
+
+    before = read_file("log/000001.log") else ""
+    expect run_command("clock log 1970-01-01T01:01:00+01:00 --accuracy 2s").stdout == "saved 1.4\n"
+    expect saved(1)[3].event == :clock(entries.Reading { earliest: 58_000, latest: 62_000 })
+    expect (read_file("log/000001.log") else "").starts_with(before)
+  })
+}
+
+test "nothing is saved while the recorder is off" {
+  with_truck(() => {
+    start_recorder().signal(:kill)
+    told = run_command("rest log")
+    expect told.exit_code == 1 and told.stderr.contains("not saved: can't reach the recorder")
+    expect saved(1).size == 1
+  })
+}
+
+test "a bad reading is refused before it's sent" {
+  with_truck(() => {
+    reading = each(
+      "noon",
+      "2027-03-01T12:00:00",
+      "1969-12-31T00:00:00Z",
+      "2027-03-01T12:00:00Z --accuracy=-1s",
+      "2027-03-01T12:00:00Z --accuracy 99y",
+    )
+    expect run_command("clock log {reading}").exit_code == 2
+  })
+}
+
+test "a slow disk doesn't turn driving into rest" {
+  with_truck(() => {
+    _ = start_recorder()
+    set_disk_fault(:slow(3s))
+    _ = start_command("rest log")
+    wait(1s)
+    expect run_command("drive log").exit_code == 0
+    expect story(1) == `0 start("first"), 1 duty(rest), 2 duty(driving)`
+  })
+}
+
+// Sends the recorder a line that's made from the present elapsed time.
+fn send_raw(line: fn(Int) -> Text) -> Reply? {
+  main_host().run_function(() => {
+    connection = net.connect_at(requests.socket_in("log")) catch e { panic("{e}") }
+    connection.add(line(kernel.uptime().elapsed)) catch e { panic("{e}") }
+    requests.receive<Reply>(connection, 5s)
+  })
+}
+
+fn drive_at(sent_at: Int) -> Text {
+  "{json.encode(Request { sent_at, news: :duty(:driving) })}\n"
+}
+
+test "silent and confused clients are refused, and the recorder carries on" {
+  with_truck(() => {
+    _ = start_recorder()
+    junk = each("", "drive\n", "x".repeat(2000))
+    expect send_raw(_ => junk) == :refused(:unreadable)
+    expect send_raw(now => drive_at(now + 5000)) == :refused(:other_clock)
+    expect run_command("rest log").stdout == "saved 1.2\n"
+  })
+}
+
+test "a change that comes too late to place still ends the rest before it" {
+  with_truck(() => {
+    _ = start_recorder()
+    _ = run_command("rest log")
+    wait(12s)
+    expect send_raw(now => drive_at(now - 11_000)) == :refused(:stale)
+    expect story(1) == `0 start("first"), 1 duty(rest), 11 alive, 13 resume`
+  })
+}
+
+test "clients that call at once each get an entry of their own" {
+  with_truck(() => {
+    _ = start_recorder()
+    commands = ["drive log", "rest log", "clock log 2027-03-01T12:00:00Z"]
+    told = simulate(only: [], () => tasks.map_index(3, i => run_command(commands[i]).stdout))
+    expect told.sorted() == ["saved 1.2\n", "saved 1.3\n", "saved 1.4\n"]
+    expect saved(1).map(entry => entry.elapsed).is_sorted()
+  })
+}
+
+test "whatever fails, an entry that was said to be saved is kept, and no byte is rewritten" {
+  with_truck(() => {
+    told = simulate(() => {
+      _ = start_recorder()
+      [
+        (run_command("drive log"), entries.Duty.driving),
+        (run_command("rest log"), entries.Duty.rest),
+      ]
+    })
+
+    power_loss()
+    main_host().start()
+    left = read_file_bytes("log/000001.log") else []
+    _ = start_recorder()
+    expect run_command("clock log 2027-03-01T12:00:00Z").exit_code == 0
+    expect (read_file_bytes("log/000001.log") else []).starts_with(left)
+    for (answer, duty) in told {
+      if answer.exit_code != 0 { continue }
+      expect saved(1).any(entry => {
+        entry.event == :duty(duty) and answer.stdout == "saved {entry.label()}\n"
+      })
+    }
   })
 }
