@@ -1,10 +1,22 @@
 // dutylog records a driver's duty through power cuts, and works out the true times afterward.
 import cli
+import error
 import io
+import system
 import time
+import zone { Zone }
 import ./entries
+import ./logs
 import ./recorder
 import ./requests { News }
+import ./timeline { Drift, Stretch, Timeline }
+import ./views
+
+// A quartz crystal usually keeps within this many parts per million.
+const usual_drift = 100
+
+// The output is complete, but some of the log couldn't be used for it.
+const exit_with_warnings: u8 = 3
 
 // Records a driver's duty, and works out when each stretch of it really happened.
 type Command =
@@ -12,15 +24,23 @@ type Command =
   | drive(log: cli.File)  // tell the recorder that the driver is driving
   | rest(log: cli.File)  // tell it that the driver is resting
   | clock(log: cli.File, time: time.Timestamp, ClockOptions)  // tell it the true time
+  // list each stretch, with its earliest and latest time
+  | timeline(log: cli.File, TimelineOptions)
 
 data ClockOptions {
   accuracy: Accuracy = 1s,  // how far off TIME may be, either way
+}
+
+data TimelineOptions {
+  zone: Text = "UTC",          // the time zone to show, such as Europe/Berlin
+  drift: Drift = usual_drift,  // how far elapsed time may be off, in parts per million
 }
 
 type Accuracy = Duration where it >= 0s, "can't be negative"
 
 Command is cli.Cli
 ClockOptions is cli.Cli { accuracy as "--accuracy DURATION" }
+TimelineOptions is cli.Cli { zone as "--zone NAME", drift as "--drift PPM" }
 
 fn tell(log: cli.File, news: News) { Console.print("saved {requests.tell(log.path(), news)}") }
 
@@ -32,6 +52,35 @@ fn reading_of(now: Moment, accuracy: Accuracy) -> entries.Reading? {
   )
 }
 
+fn zone_named(name: Str) -> Zone {
+  zone.parse_tzif(system.time_zone_named(name))
+    else fail cli.invalid("dutylog", "there's no time zone named {name}")
+}
+
+fn warn_of(flaw: logs.Flaw) {
+  match flaw {
+    :damaged(startup) =>
+      Log.line("dutylog: {logs.file_name(startup)} has damaged or missing entries")
+    :missing(first, last) if first == last => Log.line("dutylog: startup {first} is missing")
+    :missing(first, last) => Log.line("dutylog: startups {first} to {last} are missing")
+  }
+}
+
+// Prints a view of the log, and warns of whatever had to be left out. Returns the exit code.
+fn show(log: cli.File, drift: Drift, view: fn([Stretch]) -> Text) -> u8 {
+  contents = logs.read(log.path())
+  history = contents.history else fail error.other("there are no entries in {log}")
+  placed = Timeline(history, drift)
+
+  for flaw in contents.flaws { warn_of(flaw) }
+  for entry in placed.set_aside {
+    Log.line("dutylog: clock reading {entry.label()} is set aside, since another contradicts it")
+  }
+
+  io.with_stdout(add => add(view(placed.stretches)))
+  if contents.flaws.is_empty() and placed.set_aside.is_empty() { 0 } else { exit_with_warnings }
+}
+
 fn run(command: Command) -> u8 {
   match command {
     :record(log) => recorder.run(log.path())
@@ -39,9 +88,12 @@ fn run(command: Command) -> u8 {
     :rest(log) => tell(log, :duty(:rest))
     :clock(log, now, options) => {
       reading = reading_of(now.moment(), options.accuracy)
-        else return cli.report(cli.invalid("dutylog", requests.Refusal.out_of_range.message))
-
+        else fail cli.invalid("dutylog", requests.Refusal.out_of_range.message)
       tell(log, :clock(reading))
+    }
+    :timeline(log, options) => {
+      home = zone_named(options.zone)
+      return show(log, options.drift, stretches => views.timeline_table(stretches, home))
     }
   }
 
@@ -49,6 +101,10 @@ fn run(command: Command) -> u8 {
 }
 
 pub fn main() -> u8 {
-  command = cli.read<Command>("dutylog") catch e { return cli.report(e) }
-  run(command) catch e { io.report(1, "dutylog: {e}") }
+  run(cli.read<Command>("dutylog")) catch e {
+    match e {
+      cli.Error(usage) => cli.report(usage)
+      else => io.report(1, "dutylog: {e}")
+    }
+  }
 }

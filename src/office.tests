@@ -1,0 +1,92 @@
+// These tests run the office's commands on logs whose answers were worked out by hand.
+import time
+import server/scenarios { CommandResult, read_file, remove_file, run_command, write_file }
+import ./entries { Entry, Event, Reading }
+import ./logs
+import ./main
+
+with scenarios
+
+// Makes a reading that's good to a second.
+fn clock(text: Str) -> Event {
+  ms = (time.parse(text) else panic("not a time")).ms()
+  :clock(Reading { earliest: ms - 1000, latest: ms + 1000 })
+}
+
+fn write_startup(startup: Int, events: [(Duration, Event)]) {
+  var lines = ""
+  for i, (elapsed, event) in events {
+    lines.add("{Entry { startup, number: i + 1, elapsed: elapsed.ms(), event }.line()}\n")
+  }
+
+  write_file("log/{logs.file_name(startup)}", lines)
+}
+
+// A night with two power cuts, and no clock reading between them.
+fn with_night(scene: fn()) {
+  scenarios.run(main.main, autostart: false, () => {
+    write_startup(1, [
+      (0s, :start("a")),
+      (1m, :duty(:driving)),
+      (1h, clock("2027-03-01T19:00:00Z")),
+      (3h, :duty(:rest)),
+      (4h, :alive),
+    ])
+    write_startup(2, [(0s, :start("b")), (1m, :duty(:driving)), (91m, :alive)])
+    write_startup(3, [(0s, :start("c")), (1m, :duty(:rest)), (2h, clock("2027-03-02T03:00:00Z"))])
+    scene()
+  })
+}
+
+test "the timeline places the boot that had no reading between its neighbors" {
+  with_night(() => {
+    expect run_command("timeline log --drift 0") == CommandResult {
+      stdout: """
+        entry  began at the earliest    at the latest            status                    lasted
+        1.1    2027-03-01 17:59:59 UTC  2027-03-01 18:00:01 UTC  unknown (no duty given)   0:01:00
+        1.2    2027-03-01 18:00:59 UTC  2027-03-01 18:01:01 UTC  driving                   2:59:00
+        1.4    2027-03-01 20:59:59 UTC  2027-03-01 21:00:01 UTC  rest                      1:00:00
+        1.5    2027-03-01 21:59:59 UTC  2027-03-01 22:00:01 UTC  unknown (recorder off)    0:00:00 to 1:29:02
+        2.1    2027-03-01 21:59:59 UTC  2027-03-01 23:29:01 UTC  unknown (no duty given)   0:01:00
+        2.2    2027-03-01 22:00:59 UTC  2027-03-01 23:30:01 UTC  driving                   1:30:00
+        2.3    2027-03-01 23:30:59 UTC  2027-03-02 01:00:01 UTC  unknown (recorder off)    0:00:00 to 1:29:02
+        3.1    2027-03-02 00:59:59 UTC  2027-03-02 01:00:01 UTC  unknown (no duty given)   0:01:00
+        3.2    2027-03-02 01:00:59 UTC  2027-03-02 01:01:01 UTC  rest                      1:59:00
+        3.3    2027-03-02 02:59:59 UTC  2027-03-02 03:00:01 UTC  unknown (end of the log)
+
+        """,
+    }
+  })
+}
+
+test "drift is allowed for by default, and rounded outward" {
+  with_night(() => {
+    row = run_command("timeline log").stdout.lines()[2].words().list().join(" ")
+    expect row == "1.2 2027-03-01 18:00:58 UTC 2027-03-01 18:01:02 UTC driving 2:58:58 to 2:59:02"
+  })
+}
+
+test "damage, a missing startup and contradicted readings are each reported" {
+  with_night(() => {
+    write_file("log/000001.log", (read_file("log/000001.log") else "").replace("driving", "rest"))
+    remove_file("log/000002.log")
+    write_startup(4, [(0s, :start("d")), (1m, clock("2007-07-17T03:00:00Z"))])
+    shown = run_command("timeline log")
+    expect shown.exit_code == 3 and shown.stdout.count("entries lost") == 2
+    expect shown.stderr.lines() == [
+      "dutylog: 000001.log has damaged or missing entries",
+      "dutylog: startup 2 is missing",
+      "dutylog: clock reading 4.2 is set aside, since another contradicts it",
+    ]
+  })
+}
+
+test "a wrong folder or zone is an error" {
+  with_night(() => {
+    write_file("other/notes.txt", "")
+    expect run_command("timeline other")
+      == CommandResult { exit_code: 1, stderr: "dutylog: there are no entries in other\n" }
+    expect run_command("timeline missing").exit_code == 1
+    expect run_command("timeline log --zone Mars/Olympus").exit_code == 2
+  })
+}
