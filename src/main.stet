@@ -24,8 +24,9 @@ type Command =
   | drive(log: cli.File)  // tell the recorder that the driver is driving
   | rest(log: cli.File)  // tell it that the driver is resting
   | clock(log: cli.File, time: time.Timestamp, ClockOptions)  // tell it the true time
-  // list each stretch, with its earliest and latest time
+  // list each stretch with its times
   | timeline(log: cli.File, TimelineOptions)
+  | report(log: cli.File, ReportOptions)  // add up each day's driving
 
 data ClockOptions {
   accuracy: Accuracy = 1s,  // how far off TIME may be, either way
@@ -36,11 +37,21 @@ data TimelineOptions {
   drift: Drift = usual_drift,  // how far elapsed time may be off, in parts per million
 }
 
+data ReportOptions {
+  from: time.Date?,            // the first day to list
+  to: time.Date?,              // the last day to list
+  zone: Text = "UTC",          // the time zone of the days, such as Europe/Berlin
+  drift: Drift = usual_drift,  // how far elapsed time may be off, in parts per million
+}
+  where not (from is some(first) and to is some(last) and first.is_after(last)),
+    "--from is after --to"
+
 type Accuracy = Duration where it >= 0s, "can't be negative"
 
 Command is cli.Cli
 ClockOptions is cli.Cli { accuracy as "--accuracy DURATION" }
 TimelineOptions is cli.Cli { zone as "--zone NAME", drift as "--drift PPM" }
+ReportOptions is cli.Cli { zone as "--zone NAME", drift as "--drift PPM" }
 
 fn tell(log: cli.File, news: News) { Console.print("saved {requests.tell(log.path(), news)}") }
 
@@ -94,6 +105,10 @@ fn run(command: Command) -> u8 {
     :timeline(log, options) => {
       home = zone_named(options.zone)
       return show(log, options.drift, stretches => views.timeline_table(stretches, home))
+    }
+    :report(log, ReportOptions { from, to, zone: name, drift }) => {
+      home = zone_named(name)
+      return show(log, drift, stretches => views.daily_table(stretches, home, from, to))
     }
   }
 

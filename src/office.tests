@@ -90,3 +90,49 @@ test "a wrong folder or zone is an error" {
     expect run_command("timeline log --zone Mars/Olympus").exit_code == 2
   })
 }
+
+test "driving that may have crossed midnight is a range on both days" {
+  with_night(() => {
+    expect run_command("report log --drift 0") == CommandResult {
+      stdout: """
+        day         driving             rest     unknown
+        2027-03-01  3:28:59 to 4:29:00  1:00:00  18:31:00 to 19:31:01
+        2027-03-02  0:00:00 to 1:00:01  1:59:00  21:00:59 to 22:01:00
+
+        Unknown time isn't rest, and may hold more driving.
+
+        """,
+    }
+  })
+}
+
+fn report_rows(options: Str) -> List<Text> {
+  report = run_command("report log --drift 0 {options}").stdout
+  report.lines().filter(line => line.has(':')).map(line => line.words().list().join(" "))
+}
+
+test "the office can choose the days, even outside the log" {
+  with_night(() => {
+    expect report_rows("--from 2027-03-02") == report_rows("")[1..]
+    expect report_rows("--to 2027-03-01") == report_rows("")[..1]
+    expect report_rows("--to 2020-01-01") == ["2020-01-01 0:00:00 0:00:00 24:00:00"]
+    expect report_rows("--from 9999-12-31") == ["9999-12-31 0:00:00 0:00:00 24:00:00"]
+    expect run_command("report log --from 2027-03-02 --to 2027-03-01").exit_code == 2
+  })
+}
+
+test "driving with no date is reported, and gets its date when a reading arrives" {
+  scenarios.run(main.main, autostart: false, () => {
+    morning: List<(Duration, Event)> = [
+      (0s, :start("a")),
+      (0s, :duty(:driving)),
+      (2h, :duty(:rest)),
+    ]
+    write_startup(1, morning)
+    expect report_rows("")
+      == ["Driving that no clock reading can date, and that may fall on other days: 2:00:00"]
+
+    write_startup(1, morning + [(3h, clock("2027-03-01T12:00:00Z"))])
+    expect report_rows("") == ["2027-03-01 2:00:00 1:00:00 21:00:00"]
+  })
+}

@@ -1,8 +1,10 @@
 // What the safety office reads. A range is rounded outward to whole seconds, so it stays true.
+import time { Date }
 import unicode
 import zone { Zone }
 import ./placement { Length, Window }
 import ./timeline { Stretch }
+import ./totals { Amount, Day }
 
 fn hours_text(seconds: Int) -> Text {
   "{seconds / 3600}:{(seconds / 60 % 60).zero_pad(2)}:{(seconds % 60).zero_pad(2)}"
@@ -17,7 +19,9 @@ fn amount_text(least_ms: Int, most_ms: Int?) -> Text {
 fn length_text(length: Length) -> Text { amount_text(length.shortest, length.longest) }
 
 fn time_text(seconds: Int?, home: Zone) -> Text {
-  home.format("%Y-%m-%d %H:%M:%S %Z", Moment.from_seconds(seconds else return "unknown"))
+  ms = (seconds else return "unknown") * 1000
+  if not (time.min_millis <= ms <= time.max_millis) { return "outside the calendar" }
+  home.format("%Y-%m-%d %H:%M:%S %Z", Moment.from_ms(ms))
 }
 
 fn window_cells(window: Window, home: Zone) -> (Text, Text) {
@@ -43,4 +47,58 @@ pub fn timeline_table(stretches: [Stretch], home: Zone) -> Text {
   }
 
   unicode.format_table(rows, [])
+}
+
+// Returns the calendar's first or last date for a time outside it.
+fn date_at(ms: Int, home: Zone) -> Date {
+  home.to_local(Moment.from_ms(ms.clamp(time.min_millis, time.max_millis))).date
+}
+
+// Lists the dates that were asked for. An end that wasn't is as far as the log's known times reach.
+fn dates_to_list(stretches: [Stretch], home: Zone, from: Date?, to: Date?) -> List<Date> {
+  var times = List<Int>()
+  for Stretch { start, end, .. } in stretches {
+    times.append([start.earliest, start.latest, end.earliest, end.latest].filter_map(ms => ms))
+  }
+
+  reach = [times.min(), times.max()].filter_map(ms => date_at(try ms, home))
+  dates = reach + [from, to].filter_map(date => date)
+  first = from else dates.min_by(date => date.day_number()) else return []
+  last = to else dates.max_by(date => date.day_number()) else return []
+  first.through(last)
+}
+
+// A day isn't 24 hours long when the clocks change.
+fn day_of(date: Date, home: Zone) -> Day {
+  start = home.start_of_day(date)
+  end = if date.plus_days(1) is some(next) { home.start_of_day(next) } else { start + 24h }
+  Day { start: start.ms(), end: end.ms() }
+}
+
+fn total_text(amount: Amount) -> Text { amount_text(amount.least, amount.most) }
+
+// Tells of the driving that no listed day is sure to account for, so that it can't go unnoticed.
+fn undated_note(stretches: [Stretch]) -> Text {
+  var total = Length { shortest: 0, longest: 0 }
+  for stretch in stretches {
+    if stretch.status is :driving
+        and (stretch.start.earliest is none or stretch.end.latest is none) {
+      total = total.followed_by(stretch.length)
+    }
+  }
+
+  if total.longest == 0 { return "" }
+  "Driving that no clock reading can date, and that may fall on other days: {length_text(total)}\n"
+}
+
+pub fn daily_table(stretches: [Stretch], home: Zone, from: Date?, to: Date?) -> Text {
+  var rows: List<List<Text>> = [["day", "driving", "rest", "unknown"]]
+  for date in dates_to_list(stretches, home, from, to) {
+    day = day_of(date, home).totals(stretches)
+    rows.push(["{date}", total_text(day.driving), total_text(day.rest), total_text(day.unknown)])
+  }
+
+  unicode.format_table(rows, [])
+    + "\nUnknown time isn't rest, and may hold more driving.\n"
+    + undated_note(stretches)
 }

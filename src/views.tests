@@ -1,0 +1,33 @@
+import ./entries { Entry }
+import ./history { History }
+import ./timeline { Drift, Timeline }
+
+test "a day is 23 or 25 hours long when the clocks change" {
+  berlin = zone.parse_posix("CET-1CEST,M3.5.0,M10.5.0/3") else panic("not a zone")
+  (text, length) = each(("2027-03-28", 23h), ("2027-03-29", 24h), ("2027-10-31", 25h))
+  day = day_of(Date.parse(text) else panic("not a date"), berlin)
+  expect day.end - day.start == length.ms()
+}
+
+test "amounts are rounded outward" {
+  expect amount_text(59_999, 60_001) == "0:00:59 to 0:01:01"
+  expect amount_text(360_000_000, 360_000_000) == "100:00:00"
+  expect amount_text(1999, none) == "0:00:01 or more"
+}
+
+test "any entries at all can be shown" (
+  first: Entry,
+  others: List<Entry>,
+  drift: Drift,
+  day: Date,
+) {
+  var log = History(first)
+  for entry in others { log.add(entry) }
+  stretches = Timeline(log, drift).stretches
+  expect timeline_table(stretches, Zone.new_utc()).lines().size > stretches.size
+  expect not daily_table(stretches, Zone.new_utc(), day, day).lines()[1][10..].has('-')
+}
+
+test "a time after the year 9999 isn't shown as an earlier one" {
+  expect time_text(1 << 50, Zone.new_utc()) == "outside the calendar"
+}
