@@ -1,0 +1,57 @@
+#!/usr/bin/env python3
+"""Reports on half a year of heartbeats, with a power cut each night and a reading each minute."""
+import datetime
+import os
+import subprocess
+import zlib
+
+DAYS = 183
+FIRST_DAY = datetime.datetime(2027, 1, 1, tzinfo=datetime.timezone.utc)
+WRONG_DAY = 100  # All this day, the GPS receiver is 1,024 weeks behind.
+HOUR = 3600
+
+
+def write_startup(day):
+    booted = int(FIRST_DAY.timestamp()) + (24 * day + 1) * HOUR
+    if day == WRONG_DAY:
+        booted -= 1024 * 7 * 24 * HOUR
+    with open(f"log/{day + 1:06}.log", "w") as file:
+        for number, second in enumerate(range(0, 22 * HOUR + 11, 10), 1):
+            if second == 0:
+                event = f'{{"start":"boot {day}"}}'
+            elif second == 10:
+                event = '{"duty":"driving"}'
+            elif second == 9 * HOUR + 10:
+                event = '{"duty":"rest"}'
+            elif second % 60 == 0:
+                now = (booted + second) * 1000
+                event = f'{{"clock":{{"earliest":{now - 1000},"latest":{now + 1000}}}}}'
+            else:
+                event = '"alive"'
+            body = f'{{"startup":{day + 1},"number":{number},"elapsed":{second * 1000},"event":{event}}}'
+            file.write(f"{zlib.crc32(body.encode()):08x} {body}\n")
+
+
+os.mkdir("log")
+for day in range(DAYS):
+    write_startup(day)
+
+report = subprocess.run([os.environ["PROGRAM"], "report", "log"], capture_output=True, text=True)
+assert report.returncode == 3, report.stderr[:1000]
+
+warnings = report.stderr.splitlines()
+assert len(warnings) == 22 * 60, len(warnings)
+assert all(f"clock reading {WRONG_DAY + 1}." in warning for warning in warnings)
+
+# Each end of a stretch is known to just over a second.
+totals = ["8:59:57 to 9:00:03  12:59:57 to 13:00:03  1:59:55 to 2:00:05"] * DAYS
+
+# The boot with no good reading can slide two hours each way, and so an hour over each midnight.
+totals[WRONG_DAY - 1] = "8:59:57 to 9:59:44  12:59:57 to 13:00:03  1:00:14 to 2:00:05"
+totals[WRONG_DAY] = "8:00:15 to 9:00:04  11:59:54 to 13:00:05  1:59:52 to 3:59:50"
+totals[WRONG_DAY + 1] = "8:59:57 to 9:00:03  12:59:57 to 14:00:04  0:59:54 to 2:00:05"
+
+rows = report.stdout.splitlines()[1:-2]
+assert len(rows) == DAYS, len(rows)
+for day, row in enumerate(rows):
+    assert row == f"{(FIRST_DAY + datetime.timedelta(day)).date()}  {totals[day]}", row
