@@ -4,6 +4,7 @@ import error
 import io
 import system
 import time
+import unix
 import zone { Zone }
 import ./entries
 import ./logs
@@ -11,6 +12,22 @@ import ./recorder
 import ./requests { News }
 import ./timeline { Drift, Stretch, Timeline }
 import ./views
+
+// The computer's own date is never read, so a wrong one can't matter.
+claim never uses Clock.now
+claim before unix.Process.read_clock(which) { which is :since_boot }
+
+// Saved entries are never rewritten, since all that the program can do to a file is add to it.
+claim before io.open_appender(_, _, _, append_only) { append_only }
+
+claim never uses files except [
+  files.read,
+  io.make_folders,
+  io.lock,
+  io.open_appender,
+  io.Appender.add,
+  io.Appender.sync,
+]
 
 // A quartz crystal usually keeps within this many parts per million.
 const usual_drift = 100
