@@ -14,3 +14,17 @@
 4. Time with the recorder off is shown as unknown, and is never credited as rest.
 5. What happened really did happen between the earliest and the latest time shown for it.
 6. A day's recorded driving and rest are never less than the least shown, nor more than the most.
+
+## Other rules
+- The time from a startup's last entry to a power cut is unknown, like the time off that follows it.
+- The recorder counts as off if the computer slept for half a second or more, or if it went over 20 seconds without running. It then forgets the duty.
+- An entry has the time when its command was run, or that of the entry before it if that's later.
+- A request that takes over 10 seconds to reach the recorder is refused, and the duty is forgotten.
+- A recorder that can't save an entry exits with 1.
+- Whoever may write to `recorder.sock` in the log's folder may add entries, so the folder's permissions and the umask decide whom it trusts.
+- A clock reading needs a UTC offset, and has to lie in the years 1970 to 9999, accuracy included.
+- The time around a damaged or missing entry is unknown, up to the next duty. Up to 192 unreadable bytes at the end of a file are taken for a torn write, and get no warning.
+- The oldest files may be archived with no warning. The newest has to stay, since it gives the next startup its number.
+- Time before the log begins and after it ends is unknown.
+- Driving with no earliest or no latest time counts toward the most of every day that it could fall on, and the report gives its total in a note.
+- Ranges are rounded outward to whole seconds. A day's range adds up each stretch's own, so it can be wider than it has to be.
