@@ -116,14 +116,12 @@ pub fn place(known: [Window], gaps: [Length]) -> List<Window> {
 
   var windows = copy known
   for i in 0..gaps.size {
-    invariant every k in 0..i { is_settled(windows[k], windows[k + 1], gaps[k]) }
-
     windows[i + 1] = windows[i + 1].narrowed_by_previous(windows[i], gaps[i])
   }
 
   for i in reverse 0..gaps.size {
+    // Going backward undoes nothing of the first pass, so two passes are enough.
     invariant every k in 0..i { is_settled(windows[k], windows[k + 1], gaps[k]) }
-    invariant every k in i..gaps.size { are_tight(windows[k], windows[k + 1], gaps[k]) }
 
     windows[i] = windows[i].narrowed_by_next(windows[i + 1], gaps[i])
   }

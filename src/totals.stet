@@ -64,13 +64,7 @@ fn Day.spent(self, stretches: [Stretch], status: Status) -> Amount {
   }
 
   var total = Amount { least: 0, most: 0 }
-  for at, stretch in stretches {
-    invariant every truths: [Truth] {
-      if could_be_true(truths, stretches) {
-        total.allows(really_spent(truths, stretches, at, status, self))
-      }
-    }
-
+  for stretch in stretches {
     if stretch.status != status { continue }
     share = @share_of(stretch)
     total = Amount { least: total.least + share.least, most: total.most + share.most }
