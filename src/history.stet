@@ -24,6 +24,9 @@ pub type History {
 }
 
 pub fn History.new(first: Entry) -> History {
+  // No duty is assumed until one is given.
+  claim result.last() == first and (if result.duty is some(duty) { first.event == :duty(duty) })
+
   History { first, duty: duty_after(first, none), boot_id: boot_id_of(first) }
 }
 
@@ -70,7 +73,7 @@ fn History.boot_before(self, next: Entry) -> Boot {
 
 // Adds the next entry of the log.
 pub fn History.add(edit self, entry: Entry) {
-  claim @legs.last() is some(leg) and leg.end == entry
+  claim @legs.last() is some(leg) and leg.end == entry and @last() == entry
 
   // Time counts as driving or rest only if the recorder was on and had been told that duty.
   claim @legs.last() is some(leg)
