@@ -7,6 +7,13 @@ import ./entries { Elapsed }
 pub data Uptime { elapsed: Elapsed, awake: Size }
 
 pub fn uptime() -> Uptime {
+  // Sleep shows as a difference between two clocks, so each count has to come from its own.
+  claim any Process.read_clock(which) returned nanos {
+    which is :since_boot and result.elapsed == nanos / 1_000_000
+  }
+
+  claim any Clock.monotonic_micros() returned micros { result.awake == micros / 1000 }
+
   Uptime {
     elapsed: Process.read_clock(:since_boot) / 1_000_000,
     awake: Clock.monotonic_micros() / 1000,

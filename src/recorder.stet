@@ -56,6 +56,13 @@ fn Recorder.save(edit self, at: Elapsed, event: Event) -> Entry {
   @log.save(at, event)
 }
 
+fn Recorder.start(folder: Path, boot_id: Str) -> Recorder {
+  var recorder = Recorder { log: logs.Writer.begin(folder), checked: kernel.uptime() }
+  started = recorder.save(recorder.checked.elapsed, :start(boot_id))
+  Log.line("dutylog: recording startup {started.startup}")
+  recorder
+}
+
 fn Recorder.resume(edit self, now: Elapsed) {
   _ = @save(now, :resume)
   Log.line("dutylog: the recorder was asleep or held up, and needs to be told the duty again")
@@ -130,9 +137,7 @@ pub fn run(folder: Path) {
     }
 
     listener = net.listen_at(requests.socket_in(folder))
-    var recorder = Recorder { log: logs.Writer.begin(folder), checked: kernel.uptime() }
-    started = recorder.save(recorder.checked.elapsed, :start(boot_id))
-    Log.line("dutylog: recording startup {started.startup}")
+    var recorder = Recorder.start(folder, boot_id)
     recorder.serve(listener, signals)
   })
 }

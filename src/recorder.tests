@@ -1,5 +1,12 @@
+import sim
+import system { FakeDisk, FakeLog }
 import time
+import unix { FakeProcess }
 import ./entries { Reading }
+
+with Fs, Disk, FileInfo, FileControl = FakeDisk.new(),
+  Process = FakeProcess.new(),
+  Log = FakeLog.new()
 
 const booted = Uptime { elapsed: 7000, awake: 0 }
 
@@ -19,4 +26,56 @@ test "a reading that had to wait is moved on, and made less sure" {
 
   last = Reading { earliest: 0, latest: time.max_millis }
   expect event_for(Request { sent_at: 0, news: :clock(last) }, 1) is none
+}
+
+fn start_recorder() -> Recorder {
+  sim.set_max_delay(0ms)  // The disk takes no time, so that the times in these tests are exact.
+  io.make_folders("log")
+  Recorder.start("log", "a")
+}
+
+fn Recorder.tell(edit self, news: requests.News) -> Reply {
+  @handle(Request { sent_at: kernel.uptime().elapsed, news })
+}
+
+// Lists how many milliseconds each status lasted, as the office would read them from the disk.
+fn statuses() -> Text {
+  log = logs.read("log").history else panic("nothing was saved")
+  timeline.Timeline(log, 0).stretches
+    .map(stretch => {
+      "{stretch.status.name} {stretch.length.longest else panic("there was no reboot")}"
+    })
+    .join(", ")
+}
+
+test "a short sleep isn't rest, whatever the recorder saves next" {
+  var recorder = start_recorder()
+  _ = recorder.tell(:duty(:rest))
+  _ = tasks.sleep(3s)
+  recorder.save_now(:alive)
+
+  asleep = each(500ms, 5s, 19s, 8h)
+  Process.time_asleep += asleep
+  match each(0..4) {
+    0 => recorder.save_now(:alive)
+    1 => recorder.save_now(:stop)
+    2 => _ = recorder.tell(:duty(:driving))
+    else => _ = recorder.tell(:clock(Reading { earliest: 5, latest: 6 }))
+  }
+
+  expect statuses().starts_with("undeclared 0, rest 3000, off {asleep.ms() + 2000}")
+}
+
+test "a sleep is noticed once, even if the request that follows it is refused" {
+  var recorder = start_recorder()
+  _ = recorder.tell(:duty(:rest))
+  Process.time_asleep += 5s
+  early = Request { sent_at: kernel.uptime().elapsed + 1, news: :duty(:rest) }
+  expect recorder.handle(early) == :refused(:other_clock)
+
+  _ = tasks.sleep(1s)
+  _ = recorder.tell(:duty(:driving))
+  _ = tasks.sleep(9s)
+  recorder.save_now(:alive)
+  expect statuses() == "undeclared 0, off 7000, undeclared 1000, driving 9000"
 }
