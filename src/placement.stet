@@ -62,10 +62,6 @@ fn sooner(a: Int?, b: Int?) -> Int? {
 fn plus(a: Int?, b: Int?) -> Int? { (try a) + (try b) }
 fn minus(a: Int?, b: Int?) -> Int? { (try a) - (try b) }
 
-pub fn Length.widened(self, error: Size) -> Length {
-  Length { shortest: max(@shortest - error, 0), longest: plus(@longest, error) }
-}
-
 pub fn Length.followed_by(self, next: Length) -> Length {
   Length { shortest: @shortest + next.shortest, longest: plus(@longest, next.longest) }
 }

@@ -27,6 +27,7 @@ unique type Recorder {
   log: logs.Writer,
   checked: Uptime,        // when it last made sure that it had been running
   saved_at: Elapsed = 0,  // the elapsed time of its last entry
+  awake_since: Elapsed,   // when it started or last resumed
 }
 
 // Whether the computer slept, or the recorder was held up, between two checks.
@@ -38,13 +39,13 @@ fn was_away(last: Uptime, now: Uptime) -> Bool {
 
 // Returns the event for a request that's saved with the elapsed time `at`. A clock reading is moved
 // on to that time, so this is none if that takes it out of range.
-fn event_for(request: Request, at: Elapsed) -> Event? {
+fn event_for(request: Request, at: Elapsed, may_have_slept: Bool) -> Event? {
   require request.sent_at <= at
 
   match request.news {
     :duty(duty) => :duty(duty)
     :clock(reading) => {
-      age = timeline.real_length(at - request.sent_at, timeline.max_drift)
+      age = timeline.real_length(at - request.sent_at, timeline.max_drift, may_have_slept)
       longest = age.longest else panic("a counted time has a limit")
       :clock(try entries.reading_between(reading.earliest + age.shortest, reading.latest + longest))
     }
@@ -57,13 +58,16 @@ fn Recorder.save(edit self, at: Elapsed, event: Event) -> Entry {
 }
 
 fn Recorder.start(folder: Path, boot_id: Str) -> Recorder {
-  var recorder = Recorder { log: logs.Writer.begin(folder), checked: kernel.uptime() }
-  started = recorder.save(recorder.checked.elapsed, :start(boot_id))
+  log = logs.Writer.begin(folder)
+  now = kernel.uptime()
+  var recorder = Recorder { log, checked: now, awake_since: now.elapsed }
+  started = recorder.save(now.elapsed, :start(boot_id))
   Log.line("dutylog: recording startup {started.startup}")
   recorder
 }
 
 fn Recorder.resume(edit self, now: Elapsed) {
+  @awake_since = now
   _ = @save(now, :resume)
   Log.line("dutylog: the recorder was asleep or held up, and needs to be told the duty again")
 }
@@ -85,7 +89,7 @@ fn Recorder.save_now(edit self, event: Event) {
 fn Recorder.handle(edit self, request: Request) -> Reply {
   claim if succeeds and result is :saved(_) {
     any logs.Writer.save(_, at, event) returned _ {
-      request.sent_at <= at and event_for(request, at) == event
+      request.sent_at <= at and event_for(request, at, request.sent_at < @awake_since) == event
     }
   }
 
@@ -97,7 +101,7 @@ fn Recorder.handle(edit self, request: Request) -> Reply {
   }
 
   at = max(request.sent_at, @saved_at)
-  event = event_for(request, at) else return :refused(:out_of_range)
+  event = event_for(request, at, request.sent_at < @awake_since) else return :refused(:out_of_range)
   :saved(@save(at, event).label())
 }
 

@@ -21,11 +21,11 @@ test "even a second of sleep is an absence" {
 
 test "a reading that had to wait is moved on, and made less sure" {
   request = Request { sent_at: 500, news: :clock(Reading { earliest: 70_000, latest: 72_000 }) }
-  expect event_for(request, 500) == :clock(Reading { earliest: 70_000, latest: 72_000 })
-  expect event_for(request, 1500) == :clock(Reading { earliest: 70_900, latest: 73_100 })
+  expect event_for(request, 500, false) == :clock(Reading { earliest: 70_000, latest: 72_000 })
+  expect event_for(request, 1500, false) == :clock(Reading { earliest: 70_900, latest: 73_100 })
 
   last = Reading { earliest: 0, latest: time.max_millis }
-  expect event_for(Request { sent_at: 0, news: :clock(last) }, 1) is none
+  expect event_for(Request { sent_at: 0, news: :clock(last) }, 1, false) is none
 }
 
 fn start_recorder() -> Recorder {
@@ -79,3 +79,19 @@ test "a sleep is noticed once, even if the request that follows it is refused" {
   recorder.save_now(:alive)
   expect statuses() == "undeclared 0, off 7000, undeclared 1000, driving 9000"
 }
+
+test "a reading that waited through a sleep allows for the error in measuring it" {
+  var recorder = start_recorder()
+  _ = tasks.sleep(1s)
+  reading = Reading { earliest: 70_000, latest: 70_000 }
+  request = Request { sent_at: kernel.uptime().elapsed, news: :clock(reading) }
+  Process.time_asleep += 4s
+  expect recorder.handle(request) == :saved("1.3")
+  expect last_event() == :clock(Reading { earliest: 71_600, latest: 76_400 })
+
+  // The next reading didn't wait, and is saved as it is.
+  _ = recorder.tell(:clock(reading))
+  expect last_event() == :clock(reading)
+}
+
+fn last_event() -> Event? { logs.read("log").history?.last().event }

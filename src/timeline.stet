@@ -33,23 +33,20 @@ pub data Timeline {
 }
 
 // Returns how much time really passed while the computer counted this many milliseconds.
-pub fn real_length(counted: Elapsed, drift: Drift) -> Length {
+pub fn real_length(counted: Elapsed, drift: Drift, may_have_slept: Bool) -> Length {
   claim every real: Int {
     if (real - counted).abs() * 1_000_000 <= counted * drift { result.allows(real) }
   }
 
-  error = (counted * drift).ceil_div(1_000_000)
-  Length { shortest: counted - error, longest: counted + error }
+  error = (counted * drift).ceil_div(1_000_000) + if may_have_slept { sleep_error_ms } else { 0 }
+  Length { shortest: max(counted - error, 0), longest: counted + error }
 }
 
 fn length_of(start: Entry, leg: Leg, drift: Drift) -> Length {
   match leg.boot {
-    :same => {
-      length = real_length(leg.end.elapsed - start.elapsed, drift)
-      if leg.status is :off | :lost { length.widened(sleep_error_ms) } else { length }
-    }
+    :same => real_length(leg.end.elapsed - start.elapsed, drift, leg.status is :off | :lost)
     // The computer booted after the earlier entry, and has been counting since then.
-    :new => Length { shortest: real_length(leg.end.elapsed, drift).shortest, longest: none }
+    :new => Length { shortest: real_length(leg.end.elapsed, drift, false).shortest, longest: none }
     :unsure => Length { shortest: 0, longest: none }
   }
 }
