@@ -5,6 +5,7 @@
 - **Does a duty carry over a power cut?** It doesn't. The time after a start is unknown until the recorder is told the duty again, since the driver may have set off while it was down.
 - **Where does a day begin?** At midnight in a time zone that the office names, or else in UTC.
 - **How good is the elapsed time?** It's taken to be right to 100 parts in a million, unless the office gives another figure.
+- **How good is the kernel's count of sleep?** It's taken to be right to two seconds in all, however often the computer slept, between two entries that survive or between a boot and the first of them. That's allowed for wherever the recorder was off or entries are lost.
 - **Can drivers share a truck?** The spec speaks of one driver, so a log is one driver's, on one computer.
 
 ## Rules that must always hold

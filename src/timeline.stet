@@ -45,8 +45,8 @@ pub fn real_length(counted: Elapsed, drift: Drift, may_have_slept: Bool) -> Leng
 fn length_of(start: Entry, leg: Leg, drift: Drift) -> Length {
   match leg.boot {
     :same => real_length(leg.end.elapsed - start.elapsed, drift, leg.status is :off | :lost)
-    // The computer booted after the earlier entry, and has been counting since then.
-    :new => Length { shortest: real_length(leg.end.elapsed, drift, false).shortest, longest: none }
+    // The computer booted after the earlier entry, and has been counting since, asleep or not.
+    :new => Length { shortest: real_length(leg.end.elapsed, drift, true).shortest, longest: none }
     :unsure => Length { shortest: 0, longest: none }
   }
 }

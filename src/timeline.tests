@@ -9,17 +9,54 @@ fn stretches_of(steps: [Step]) -> List<Stretch> {
   Timeline(Trip(steps).history(), trips.drift).stretches
 }
 
-test "every stretch really began, ended and lasted as shown" (steps: List<Step>) {
-  trip = Trip(steps)
-  for stretch in stretches_of(steps) {
+fn set_aside_in(trip: Trip) -> List<Text> {
+  Timeline(trip.history(), trips.drift).set_aside.map(entry => entry.label())
+}
+
+fn expect_true_times(trip: Trip) {
+  for stretch in Timeline(trip.history(), trips.drift).stretches {
     (start, end) = (trip.time_of(stretch.from), trip.time_of(stretch.to))
     expect has(stretch.start, start) and has(stretch.end, end)
     expect stretch.length.shortest <= end - start <= (stretch.length.longest else (end - start))
   }
 }
 
+test "every stretch really began, ended and lasted as shown" (steps: List<Step>) {
+  trip = Trip(steps)
+  if not trip.misleads(set_aside_in(trip)) { expect_true_times(trip) }
+}
+
+test "a reading is only set aside if one of them is wrong" (steps: List<Step>) {
+  expect set_aside_in(Trip(steps.filter(step => step is not :misread_clock(_)))).is_empty()
+}
+
+// Generated trips seldom combine just the right few steps, so this tries all of the shortest ones.
+test "no four steps between two exact readings make a time untrue" {
+  choices: List<Step> = [
+    :go_on(1),
+    :read_clock(0, 0),
+    :sleep(1, 1000),
+    :sleep(1, -1000),
+    :stop,
+    :restart(0),
+    :reboot(0, 0),
+    :lose_power(5, -trips.drift),
+    :lose_entry(1, :removed),
+    :lose_startup,
+  ]
+  exact = Step.read_clock(0, 0)
+  (a, b) = (each(choices), each(choices))
+  for c in choices {
+    for d in choices {
+      trip = Trip([exact, a, b, c, d, exact])
+      expect set_aside_in(trip).is_empty()
+      expect_true_times(trip)
+    }
+  }
+}
+
 test "the stretches cover the whole log in its order" (steps: List<Step>) {
-  var reached = "1.1"
+  var reached = Trip(steps).survivors()[0].entry.label()
   for stretch in stretches_of(steps) {
     expect stretch.from == reached
     reached = stretch.to
@@ -42,11 +79,28 @@ test "readings on both sides of a power cut say how long it was" {
 }
 
 test "without them, it lasted at least as long as the boot took" {
-  expect stretches_of([:lose_power(10, 0)])[0].length == Length { shortest: 19_998, longest: none }
+  expect stretches_of([:lose_power(10, 0)])[0].length == Length { shortest: 17_998, longest: none }
 }
 
 test "sleep is measured less exactly" {
-  expect stretches_of([:sleep(1)])[0].length == Length { shortest: 57_994, longest: 62_006 }
+  expect stretches_of([:sleep(1, 0)])[0].length == Length { shortest: 57_994, longest: 62_006 }
+}
+
+test "so is sleep between a boot and the recorder's start" {
+  exact = Step.read_clock(0, 0)
+  trip = Trip([exact, :reboot(0, 0), :sleep(1, -1000), exact])
+  expect set_aside_in(trip).is_empty()
+  expect_true_times(trip)
+}
+
+test "lost entries may have told of sleep" {
+  lost = stretches_of([:sleep(1, 0), :go_on(0), :lose_entry(1, :damaged)])[0]
+  expect lost.status is :lost and lost.length == Length { shortest: 57_994, longest: 62_006 }
+}
+
+test "a power cut next to a lost start entry may have lasted any time" {
+  cut = stretches_of([:lose_power(10, 0), :go_on(1), :lose_entry(1, :damaged)])[0]
+  expect cut.status is :lost and cut.length == Length { shortest: 0, longest: none }
 }
 
 test "a reading from years ago is set aside, and moves nothing" {

@@ -1,4 +1,3 @@
-import ./entries { Duty }
 import ./placement { Length, Window }
 import ./timeline { Timeline }
 import ./trips { Step, Trip }
@@ -50,24 +49,17 @@ test "time off is unknown, and so is time outside the log" {
   }
 }
 
-fn true_total(trip: Trip, duty: Duty, day: Day) -> Int {
-  var total = 0
-  for i in 1..trip.facts.size {
-    from = trip.facts[i - 1].at.clamp(day.start, day.end)
-    if trip.facts[i].duty == duty { total += trip.facts[i].at.clamp(day.start, day.end) - from }
-  }
-
-  total
-}
-
 test "each day of a simulated trip has its true totals within those shown" (steps: List<Step>) {
   trip = Trip(steps)
-  stretches = Timeline(trip.history(), trips.drift).stretches
+  Timeline { stretches, set_aside } = Timeline(trip.history(), trips.drift)
+  if trip.misleads(set_aside.map(entry => entry.label())) { return }
+
   length = 24h.ms()
   for start in 1_799_900_000_000..=trip.facts[trip.facts.size - 1].at by length {
     day = Day { start, end: start + length }
     shown = day.totals(stretches)
-    (driving, rest) = (true_total(trip, :driving, day), true_total(trip, :rest, day))
+    driving = trip.recorded(:driving, day.start, day.end)
+    rest = trip.recorded(:rest, day.start, day.end)
     expect 0 <= shown.driving.least <= driving <= shown.driving.most <= length
     expect 0 <= shown.rest.least <= rest <= shown.rest.most <= length
     expect 0 <= shown.unknown.least <= length - driving - rest <= shown.unknown.most <= length
