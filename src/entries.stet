@@ -29,6 +29,8 @@ pub data Entry { startup: Serial, number: Serial, elapsed: Elapsed, event: Event
 
 pub Entry is Json { is_saved = true }
 
+pub spec fn Reading.allows(self, moment: Int) -> Bool { @earliest <= moment <= @latest }
+
 // Returns none if the times are out of range.
 pub fn reading_between(earliest: Int, latest: Int) -> Reading? {
   require earliest <= latest

@@ -74,6 +74,14 @@ fn tell(log: cli.File, news: News) { Console.print("saved {requests.tell(log.pat
 
 // Rounds outward to whole milliseconds.
 fn reading_of(now: Moment, accuracy: Accuracy) -> entries.Reading? {
+  spec first = now.micros() - accuracy.micros()
+  spec last = now.micros() + accuracy.micros()
+  claim if result is some(reading) {
+    first - 1000 < reading.earliest * 1000 <= first and last <= reading.latest * 1000 < last + 1000
+  }
+
+  claim (result is not none) == (0 <= first and last <= time.max_millis * 1000)
+
   entries.reading_between(
     (now.micros() - accuracy.micros()).floor_div(1000),
     (now.micros() + accuracy.micros()).ceil_div(1000),

@@ -10,6 +10,7 @@ import ./kernel { Uptime }
 import ./logs
 import ./requests { Reply, Request }
 import ./timeline
+import ./truth
 
 // A power cut turns at most this much of the time before it into unknown time.
 const heartbeat_ms = 10_000
@@ -41,6 +42,17 @@ fn was_away(last: Uptime, now: Uptime) -> Bool {
 // on to that time, so this is none if that takes it out of range.
 fn event_for(request: Request, at: Elapsed, may_have_slept: Bool) -> Event? {
   require request.sent_at <= at
+  claim if request.news is :duty(duty) { result == :duty(duty) }
+
+  // A reading that was true when it was sent is still true when it's saved, at any --drift.
+  claim if request.news is :clock(sent) and result is some(event) {
+    event is :clock(saved) and every then: Int, waited: Int {
+      if sent.allows(then)
+          and truth.could_pass(waited, at - request.sent_at, 100_000, may_have_slept) {
+        saved.allows(then + waited)
+      }
+    }
+  }
 
   match request.news {
     :duty(duty) => :duty(duty)

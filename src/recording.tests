@@ -123,6 +123,31 @@ test "a bad reading is refused before it's sent" {
   })
 }
 
+test "a reading is rounded outward to whole milliseconds" {
+  with_truck(() => {
+    _ = start_recorder()
+    expect run_command("clock log 1970-01-01T00:01:00.0005Z --accuracy 1200us").exit_code == 0
+    expect run_command("clock log 1970-01-01T00:01:00Z").exit_code == 0
+    expect saved(1)[1].event == :clock(entries.Reading { earliest: 59_999, latest: 60_002 })
+    expect saved(1)[2].event == :clock(entries.Reading { earliest: 59_000, latest: 61_000 })
+  })
+}
+
+test "a command that's refused doesn't say that it was saved" {
+  with_truck(() => {
+    _ = start_recorder()
+    set_disk_fault(:slow(12s))
+    _ = start_command("rest log")
+    wait(1s)
+    refused = start_command("drive log")
+    wait(1s)
+    set_disk_fault(:ok)
+    expect refused.wait_for_exit(30s) == 1 and refused.stdout() == ""
+    expect refused.stderr()
+      == "dutylog: not saved: the request took too long to reach the recorder\n"
+  })
+}
+
 test "a slow disk doesn't turn driving into rest" {
   with_truck(() => {
     _ = start_recorder()

@@ -3,6 +3,7 @@ import ./disputes
 import ./entries { Elapsed, Entry }
 import ./history { History, Leg, Status }
 import ./placement { Length, Window }
+import ./truth
 
 // How far the elapsed time may be off, in parts per million.
 pub type Drift = Int where 0 <= it <= max_drift
@@ -35,8 +36,15 @@ pub data Timeline {
 // Returns how much time really passed while the computer counted this many milliseconds.
 pub fn real_length(counted: Elapsed, drift: Drift, may_have_slept: Bool) -> Length {
   claim every real: Int {
-    if (real - counted).abs() * 1_000_000 <= counted * drift { result.allows(real) }
+    if truth.could_pass(real, counted, drift, may_have_slept) { result.allows(real) }
   }
+
+  // Neither side is more than a millisecond wider than it has to be.
+  claim result.longest is some(longest)
+    and result.shortest <= counted <= longest
+    and every real in result.shortest + 1..longest {
+      truth.could_pass(real, counted, drift, may_have_slept)
+    }
 
   error = (counted * drift).ceil_div(1_000_000) + if may_have_slept { sleep_error_ms } else { 0 }
   Length { shortest: max(counted - error, 0), longest: counted + error }
