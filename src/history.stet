@@ -1,5 +1,6 @@
 // Works out what the driver was doing between entries. Only their order matters here, and no clock.
 import ./entries { Duty, Entry }
+import ./truth { World, could_boot, could_pass, was_on }
 
 pub table Status | title: Str {
   driving        | "driving"
@@ -15,19 +16,48 @@ pub type Boot = same | new | unsure
 // The time up to an entry from an earlier one, all of which has one status.
 pub data Leg { status: Status, boot: Boot, end: Entry }
 
+// Whether what the leg says of its boot and of sleep is true, if it began at `start`.
+pub spec fn Leg.is_true(self, start: Entry, world: World) -> Bool {
+  real = world.time_of(@end) - world.time_of(start)
+  match @boot {
+    :same => could_pass(real, @end.elapsed - start.elapsed, world.drift, @status is :off | :lost)
+    :new => could_boot(real, @end.elapsed, world.drift)
+    :unsure => real >= 0
+  }
+}
+
 // A log without the heartbeats that change nothing. Each leg begins where the one before it ends.
 pub type History {
   pub readonly first: Entry,
   pub readonly legs: List<Leg> = [],
-  duty: Duty?,     // what the driver was doing at the last entry
-  boot_id: Text?,  // none if the last startup's first entry is lost
+  duty: Duty?,                                   // what the driver was doing at the last entry
+  boot_id: Text?,                                // none if the last startup's first entry is lost
+  pub readonly entries: ProofOnly<List<Entry>>,  // all that were added, heartbeats too
 }
+  claim @entries.first() == @first and @entries.last() == @mark(@legs.size)
+
+  // Whatever entries were lost, no leg is mistaken about the boot that it's in.
+  claim every world: World {
+    if world.explains(@entries) {
+      (if @boot_id is some(id) { world.boot_of(@mark(@legs.size)) == id })
+        and every i, leg in @legs { leg.is_true(@mark(i), world) }
+    }
+  }
+
+// Returns the entry that's reached after this many legs.
+pub spec fn History.mark(self, count: Int) -> Entry { @legs.get(count - 1)?.end else @first }
 
 pub fn History.new(first: Entry) -> History {
   // No duty is assumed until one is given.
   claim result.last() == first and (if result.duty is some(duty) { first.event == :duty(duty) })
+  claim result.entries == [first]
 
-  History { first, duty: duty_after(first, none), boot_id: boot_id_of(first) }
+  History {
+    first,
+    duty: duty_after(first, none),
+    boot_id: boot_id_of(first),
+    entries: proof_only([first]),
+  }
 }
 
 pub fn History.last(self) -> read Entry { @legs.last()?.end else @first }
@@ -74,6 +104,7 @@ fn History.boot_before(self, next: Entry) -> Boot {
 // Adds the next entry of the log.
 pub fn History.add(edit self, entry: Entry) {
   claim @legs.last() is some(leg) and leg.end == entry and @last() == entry
+  claim @entries == old @entries + [entry]
 
   // Time counts as driving or rest only if the recorder was on and had been told that duty.
   claim @legs.last() is some(leg)
@@ -101,17 +132,10 @@ pub fn History.add(edit self, entry: Entry) {
 
   if interrupted is none and @legs.last() is some(last) and last.runs_into(leg) { _ = @legs.pop() }
   @legs.push(leg)
+  @entries = proof_only(@entries + [entry])
 }
 
 // Whether the entry between two legs can be left out. A clock reading never can.
 fn Leg.runs_into(self, next: Leg) -> Bool {
   @status == next.status and @boot is :same and next.boot is :same and @end.event is not :clock(_)
-}
-
-// Whether the recorder was running for the whole time between two entries, and saved no others.
-spec fn was_on(last: Entry, next: Entry) -> Bool {
-  next.startup == last.startup
-    and next.number == last.number + 1
-    and last.event is not :stop
-    and next.event is :duty(_) | :clock(_) | :alive | :stop
 }

@@ -3,7 +3,7 @@ import ./disputes
 import ./entries { Elapsed, Entry }
 import ./history { History, Leg, Status }
 import ./placement { Length, Window }
-import ./truth
+import ./truth { World }
 
 // How far the elapsed time may be off, in parts per million.
 pub type Drift = Int where 0 <= it <= max_drift
@@ -51,6 +51,12 @@ pub fn real_length(counted: Elapsed, drift: Drift, may_have_slept: Bool) -> Leng
 }
 
 fn length_of(start: Entry, leg: Leg, drift: Drift) -> Length {
+  claim every world: World {
+    if world.drift == drift and leg.is_true(start, world) {
+      result.allows(world.time_of(leg.end) - world.time_of(start))
+    }
+  }
+
   match leg.boot {
     :same => real_length(leg.end.elapsed - start.elapsed, drift, leg.status is :off | :lost)
     // The computer booted after the earlier entry, and has been counting since, asleep or not.

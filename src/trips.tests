@@ -31,7 +31,7 @@ pub type Step =
   | lose_startup                 // The one before the newest.
 
 // The truth about an entry. `duty` is the recorded one that led up to it.
-pub data Fact { entry: Entry, at: Int, duty: Duty?, loss: Loss? = none }
+pub data Fact { entry: Entry, at: Int, boot_id: Text, duty: Duty?, loss: Loss? = none }
 
 pub fn Fact.is_wrong_reading(self) -> Bool {
   @entry.event is :clock(reading) and not (reading.earliest <= @at <= reading.latest)
@@ -58,7 +58,7 @@ fn Trip.pass(edit self, counted_ms: Int) {
 fn Trip.save(edit self, event: Event) {
   @number += 1
   entry = Entry { startup: @startup, number: @number, elapsed: @elapsed, event }
-  @facts.push(Fact { entry, at: @now, duty: @duty })
+  @facts.push(Fact { entry, at: @now, boot_id: "boot {@boot}", duty: @duty })
 }
 
 fn Trip.start(edit self) {

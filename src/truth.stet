@@ -1,9 +1,52 @@
 // What the proofs take for granted about the real world. None of this is built, and it shares no
 // number with the code that it judges. All times are in milliseconds.
+import ./entries { Entry }
+
+// This is millions of years each way, and the time between any two still fits in an Int.
+pub type Time = Int where -(1 << 60) <= it <= 1 << 60
+
+// What really happened. A claim about every World that explains a log holds for the real one.
+pub data World {
+  times: Map<Entry, Time>,   // when each entry was made
+  boot_ids: Map<Int, Text>,  // the boot that each startup ran in
+  drift: Size,               // how far elapsed time may be off, in parts per million
+}
+
+pub spec fn World.time_of(self, entry: Entry) -> Time { @times.get(entry) else 0 }
+
+pub spec fn World.boot_of(self, entry: Entry) -> Text? { @boot_ids.get(entry.startup) }
+
+// Whether the recorder was running for the whole time between two entries, and saved no others.
+pub spec fn was_on(last: Entry, next: Entry) -> Bool {
+  next.startup == last.startup
+    and next.number == last.number + 1
+    and last.event is not :stop
+    and next.event is :duty(_) | :clock(_) | :alive | :stop
+}
 
 // Whether `real` time could have passed while the computer counted `counted`. The count may be off
 // by `drift` parts per million, and by two more seconds if it includes sleep.
 pub spec fn could_pass(real: Int, counted: Int, drift: Int, may_have_slept: Bool) -> Bool {
   sleep_error = if may_have_slept { 2000 } else { 0 }
   real >= 0 and ((real - counted).abs() - sleep_error) * 1_000_000 <= counted * drift
+}
+
+// Whether `real` time is long enough for the computer to boot and count `counted`, asleep or not.
+pub spec fn could_boot(real: Int, counted: Int, drift: Int) -> Bool {
+  real >= counted or could_pass(real, counted, drift, true)
+}
+
+// Whether one entry could come after another. Any number of entries may be lost between them.
+pub spec fn World.could_follow(self, last: Entry, next: Entry) -> Bool {
+  real = @time_of(next) - @time_of(last)
+  if @boot_of(next) != @boot_of(last) { return could_boot(real, next.elapsed, @drift) }
+  if next.elapsed < last.elapsed { return real >= 0 }  // A virtual machine was restored.
+  could_pass(real, next.elapsed - last.elapsed, @drift, not was_on(last, next))
+}
+
+// Whether these entries could be what's left of a log that was written in this world.
+pub spec fn World.explains(self, log: [Entry]) -> Bool {
+  (every entry in log {
+    if entry.event is :start(id) { @boot_of(entry) == id }
+  }) and every i in 1..log.size { @could_follow(log[i - 1], log[i]) }
 }
