@@ -1,6 +1,6 @@
 // Works out what the driver was doing between entries. Only their order matters here, and no clock.
 import ./entries { Duty, Entry }
-import ./truth { World, could_boot, could_pass, was_on }
+import ./truth { World, could_boot, could_pass, precedes, was_on }
 
 pub table Status | title: Str {
   driving        | "driving"
@@ -35,12 +35,22 @@ pub type History {
   pub readonly entries: ProofOnly<List<Entry>>,  // all that were added, heartbeats too
 }
   claim @entries.first() == @first and @entries.last() == @mark(@legs.size)
+  claim every leg in @legs { @entries.has(leg.end) }
 
   // Whatever entries were lost, no leg is mistaken about the boot that it's in.
   claim every world: World {
     if world.explains(@entries) {
       (if @boot_id is some(id) { world.boot_of(@mark(@legs.size)) == id })
         and every i, leg in @legs { leg.is_true(@mark(i), world) }
+    }
+  }
+
+  // The legs keep the order of the entries.
+  claim every world: World {
+    if world.explains(@entries) {
+      every i in 0..=@legs.size {
+        every k in 0..i { precedes(@mark(k), @mark(i)) }
+      }
     }
   }
 
@@ -61,6 +71,15 @@ pub fn History.new(first: Entry) -> History {
 }
 
 pub fn History.last(self) -> read Entry { @legs.last()?.end else @first }
+
+// Lists the entries that the legs begin and end at.
+pub fn History.marks(self) -> List<Entry> {
+  claim result.size == @legs.size + 1 and every i, entry in result { entry == @mark(i) }
+
+  var marks: List<Entry> = [@first]
+  for leg in @legs { marks.push(leg.end) }
+  marks
+}
 
 fn boot_id_of(entry: Entry) -> Text? {
   if entry.event is :start(id) { id } else { none }

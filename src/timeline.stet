@@ -14,11 +14,11 @@ pub const max_drift = 100_000
 // The kernel measures sleep by reading a clock with whole seconds before it and after it.
 const sleep_error_ms = 2000
 
-// A time with one status, from one entry to a later one. `from` and `to` are their labels.
+// A time with one status, from one entry to a later one.
 pub data Stretch {
   status: Status,
-  from: Text,
-  to: Text,
+  from: Entry,
+  to: Entry,
   start: Window,
   end: Window,
   length: Length,
@@ -26,6 +26,10 @@ pub data Stretch {
 
 pub spec fn Stretch.allows(self, start: Int, end: Int) -> Bool {
   @start.allows(start) and @end.allows(end) and @length.allows(end - start)
+}
+
+pub spec fn Stretch.is_true(self, world: World) -> Bool {
+  @allows(world.time_of(@from), world.time_of(@to))
 }
 
 pub data Timeline {
@@ -79,24 +83,29 @@ fn Stretch.extend(edit self, next: Stretch) {
   (@to, @end, @length) = (next.to, next.end, @length.followed_by(next.length))
 }
 
-pub fn Timeline.new(log: History, drift: Drift) -> Timeline {
-  var marks: List<Entry> = [log.first]
-  for leg in log.legs { marks.push(leg.end) }
+// Whether each mark really lies in its window, and is as far from the next as their gap says.
+spec fn are_true(world: World, marks: [Entry], windows: [Window], gaps: [Length]) -> Bool {
+  placement.could_be_true(marks.map(mark => Int(world.time_of(mark))), windows, gaps)
+}
 
-  gaps = List.filled_by(log.legs.size, i => length_of(marks[i], log.legs[i], drift))
-  var known = marks.map(reading_of)
-  outvoted = disputes.outvoted(known, gaps)
-  for position in outvoted { known[position] = Window {} }
+// Joins the legs that have one status. Leg i runs from mark i to the next, and lasts gaps[i].
+fn join(legs: [Leg], marks: [Entry], windows: [Window], gaps: [Length]) -> List<Stretch> {
+  require marks.size == windows.size == legs.size + 1 and gaps.size == legs.size
 
-  windows = placement.place(known, gaps)
-  if windows.any(window => window.is_empty()) { panic("the readings that stand all agree") }
+  claim every world: World {
+    if are_true(world, marks, windows, gaps) {
+      every stretch in result { stretch.is_true(world) }
+    }
+  }
 
   var stretches = List<Stretch>()
-  for i, leg in log.legs {
+  for i, leg in legs {
+    invariant if stretches.last() is some(last) { last.to == marks[i] }
+
     stretch = Stretch {
       status: leg.status,
-      from: marks[i].label(),
-      to: leg.end.label(),
+      from: marks[i],
+      to: marks[i + 1],
       start: windows[i],
       end: windows[i + 1],
       length: gaps[i],
@@ -113,5 +122,50 @@ pub fn Timeline.new(log: History, drift: Drift) -> Timeline {
     stretch.length = stretch.length.between(stretch.start, stretch.end)
   }
 
-  Timeline { stretches, set_aside: outvoted.map(position => marks[position]) }
+  stretches
+}
+
+// Whether the log is true of this world, and so are the readings that weren't set aside.
+pub spec fn Timeline.is_about(self, world: World, log: History) -> Bool {
+  world.explains(log.entries) and world.bears_out(log.entries, @set_aside)
+}
+
+pub fn Timeline.new(log: History, drift: Drift) -> Timeline {
+  // Every stretch really began, ended and lasted as shown, unless a wrong reading is believed.
+  claim every world: World {
+    if world.drift == drift and result.is_about(world, log) {
+      every stretch in result.stretches { stretch.is_true(world) }
+    }
+  }
+
+  marks = log.marks()
+  gaps = List.filled_by(log.legs.size, i => length_of(marks[i], log.legs[i], drift))
+  var known = marks.map(reading_of)
+  outvoted = disputes.outvoted(known, gaps)
+  for position in outvoted { known[position] = Window {} }
+  set_aside = outvoted.map(position => marks[position])
+
+  prove every mark in marks { log.entries.has(mark) }
+  prove every i, mark in marks {
+    known[i] == if outvoted.has(i) { Window {} } else { reading_of(mark) }
+  }
+
+  prove every world: World {
+    if world.explains(log.entries) {
+      every i, mark in marks { set_aside.has(mark) == outvoted.has(i) }
+    }
+  }
+
+  prove every world: World {
+    if world.drift == drift
+        and world.explains(log.entries)
+        and world.bears_out(log.entries, set_aside) {
+      are_true(world, marks, known, gaps)
+    }
+  }
+
+  windows = placement.place(known, gaps)
+  if windows.any(window => window.is_empty()) { panic("the readings that stand all agree") }
+
+  Timeline { stretches: join(log.legs, marks, windows, gaps), set_aside }
 }

@@ -15,7 +15,7 @@ fn set_aside_in(trip: Trip) -> List<Text> {
 
 fn expect_true_times(trip: Trip) {
   for stretch in Timeline(trip.history(), trips.drift).stretches {
-    (start, end) = (trip.time_of(stretch.from), trip.time_of(stretch.to))
+    (start, end) = (trip.time_of(stretch.from.label()), trip.time_of(stretch.to.label()))
     expect has(stretch.start, start) and has(stretch.end, end)
     expect stretch.length.shortest <= end - start <= (stretch.length.longest else (end - start))
   }
@@ -56,13 +56,13 @@ test "no four steps between two exact readings make a time untrue" {
 }
 
 test "the stretches cover the whole log in its order" (steps: List<Step>) {
-  var reached = Trip(steps).survivors()[0].entry.label()
+  var reached = Trip(steps).survivors()[0].entry
   for stretch in stretches_of(steps) {
     expect stretch.from == reached
     reached = stretch.to
   }
 
-  expect Trip(steps).facts.last()?.entry.label() == reached
+  expect Trip(steps).facts.last()?.entry == reached
 }
 
 test "an hour before a reading is uncertain by the reading's error and the drift" {

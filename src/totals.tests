@@ -1,15 +1,17 @@
+import ./entries { Entry }
 import ./placement { Length, Window }
 import ./timeline { Timeline }
 import ./trips { Step, Trip }
 
 const short_day = Day { start: 100, end: 200 }
+const any_entry = Entry { startup: 1, number: 1, elapsed: 0, event: :alive }
 
 // Makes a stretch of an exact length, which starts in this window.
 fn sliding(status: Status, earliest: Int?, latest: Int?, length: Int) -> Stretch {
   Stretch {
     status,
-    from: "",
-    to: "",
+    from: any_entry,
+    to: any_entry,
     start: Window { earliest, latest },
     end: Window {
       earliest: earliest.map(at => at + length),

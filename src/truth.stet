@@ -36,12 +36,28 @@ pub spec fn could_boot(real: Int, counted: Int, drift: Int) -> Bool {
   real >= counted or could_pass(real, counted, drift, true)
 }
 
+// Whether one entry was recorded before another. No clock has a say in that.
+pub spec fn precedes(first: Entry, next: Entry) -> Bool {
+  first.startup < next.startup or (first.startup == next.startup and first.number < next.number)
+}
+
 // Whether one entry could come after another. Any number of entries may be lost between them.
 pub spec fn World.could_follow(self, last: Entry, next: Entry) -> Bool {
+  if not precedes(last, next) { return false }
+
   real = @time_of(next) - @time_of(last)
   if @boot_of(next) != @boot_of(last) { return could_boot(real, next.elapsed, @drift) }
   if next.elapsed < last.elapsed { return real >= 0 }  // A virtual machine was restored.
   could_pass(real, next.elapsed - last.elapsed, @drift, not was_on(last, next))
+}
+
+// Whether each clock reading is as accurate as it says, apart from those that were set aside.
+pub spec fn World.bears_out(self, log: [Entry], set_aside: [Entry]) -> Bool {
+  every entry in log {
+    if entry.event is :clock(reading) and not set_aside.has(entry) {
+      reading.allows(@time_of(entry))
+    }
+  }
 }
 
 // Whether these entries could be what's left of a log that was written in this world.

@@ -38,12 +38,18 @@ pub fn timeline_table(stretches: [Stretch], home: Zone) -> Text {
   ]
   for stretch in stretches {
     (earliest, latest) = window_cells(stretch.start, home)
-    rows.push([stretch.from, earliest, latest, stretch.status.title, length_text(stretch.length)])
+    rows.push([
+      stretch.from.label(),
+      earliest,
+      latest,
+      stretch.status.title,
+      length_text(stretch.length),
+    ])
   }
 
   if stretches.last() is some(last) {
     (earliest, latest) = window_cells(last.end, home)
-    rows.push([last.to, earliest, latest, "unknown (end of the log)"])
+    rows.push([last.to.label(), earliest, latest, "unknown (end of the log)"])
   }
 
   unicode.format_table(rows, [])
