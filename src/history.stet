@@ -1,6 +1,6 @@
 // Works out what the driver was doing between entries. Only their order matters here, and no clock.
 import ./entries { Duty, Entry }
-import ./truth { World, could_boot, could_pass, precedes, was_on }
+import ./truth { Period, World, could_boot, could_pass, precedes, was_on }
 
 pub table Status | title: Str {
   driving        | "driving"
@@ -8,6 +8,13 @@ pub table Status | title: Str {
   undeclared     | "unknown (no duty given)"
   off            | "unknown (recorder off)"
   lost           | "unknown (entries lost)"
+}
+
+pub spec fn Status.counts_as(self, duty: Duty) -> Bool {
+  match duty {
+    :driving => self is :driving
+    :rest => self is :rest
+  }
 }
 
 // Whether an entry's elapsed time counts from the same boot as that of the entry before it.
@@ -26,6 +33,14 @@ pub spec fn Leg.is_true(self, start: Entry, world: World) -> Bool {
   }
 }
 
+// How much of the period these legs spend in a duty, if they begin at `first`.
+pub spec fn spent(world: World, first: Entry, legs: [Leg], duty: Duty, period: Period) -> Int {
+  last = legs.last() else return 0
+  earlier = legs[..legs.size - 1]
+  overlap = world.overlap(earlier.last()?.end else first, last.end, period)
+  spent(world, first, earlier, duty, period) + if last.status.counts_as(duty) { overlap } else { 0 }
+}
+
 // A log without the heartbeats that change nothing. Each leg begins where the one before it ends.
 pub type History {
   pub readonly first: Entry,
@@ -36,6 +51,13 @@ pub type History {
 }
   claim @entries.first() == @first and @entries.last() == @mark(@legs.size)
   claim every leg in @legs { @entries.has(leg.end) }
+
+  // No clock reading is left out.
+  claim every entry in @entries {
+    if entry.event is :clock(_) {
+      entry == @first or any leg in @legs { leg.end == entry }
+    }
+  }
 
   // Whatever entries were lost, no leg is mistaken about the boot that it's in.
   claim every world: World {
@@ -52,6 +74,12 @@ pub type History {
         every k in 0..i { precedes(@mark(k), @mark(i)) }
       }
     }
+  }
+
+  // Leaving heartbeats out moves no driving or rest, and adds none.
+  claim @duty == truth.duty_at_end(@entries)
+  claim every world: World, duty: Duty, period: Period {
+    spent(world, @first, @legs, duty, period) == world.recorded(@entries, duty, period)
   }
 
 // Returns the entry that's reached after this many legs.

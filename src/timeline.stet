@@ -1,9 +1,9 @@
 // Puts a history on the real timeline, using its elapsed times and its clock readings.
 import ./disputes
-import ./entries { Elapsed, Entry }
+import ./entries { Duty, Elapsed, Entry }
 import ./history { History, Leg, Status }
 import ./placement { Length, Window }
-import ./truth { World }
+import ./truth { Period, World }
 
 // How far the elapsed time may be off, in parts per million.
 pub type Drift = Int where 0 <= it <= max_drift
@@ -30,6 +30,22 @@ pub spec fn Stretch.allows(self, start: Int, end: Int) -> Bool {
 
 pub spec fn Stretch.is_true(self, world: World) -> Bool {
   @allows(world.time_of(@from), world.time_of(@to))
+}
+
+// How much of the period these stretches spend in a duty.
+pub spec fn spent(world: World, stretches: [Stretch], duty: Duty, period: Period) -> Int {
+  stretches.sum(stretch => {
+    if stretch.status.counts_as(duty) { world.overlap(stretch.from, stretch.to, period) } else { 0 }
+  })
+}
+
+// Whether the stretches run from one entry to another, and each ends as the next begins.
+spec fn run_between(stretches: [Stretch], first: Entry, last: Entry) -> Bool {
+  (stretches.first()?.from else last) == first
+    and (stretches.last()?.to else first) == last
+    and every i in 1..stretches.size {
+      stretches[i - 1].to == stretches[i].from and stretches[i - 1].end == stretches[i].start
+    }
 }
 
 pub data Timeline {
@@ -91,6 +107,12 @@ spec fn are_true(world: World, marks: [Entry], windows: [Window], gaps: [Length]
 // Joins the legs that have one status. Leg i runs from mark i to the next, and lasts gaps[i].
 fn join(legs: [Leg], marks: [Entry], windows: [Window], gaps: [Length]) -> List<Stretch> {
   require marks.size == windows.size == legs.size + 1 and gaps.size == legs.size
+  proved require every i, leg in legs { leg.end == marks[i + 1] }
+
+  claim run_between(result, marks[0], marks[legs.size])
+  claim every world: World, duty: Duty, period: Period {
+    spent(world, result, duty, period) == history.spent(world, marks[0], legs, duty, period)
+  }
 
   claim every world: World {
     if are_true(world, marks, windows, gaps) {
@@ -100,7 +122,12 @@ fn join(legs: [Leg], marks: [Entry], windows: [Window], gaps: [Length]) -> List<
 
   var stretches = List<Stretch>()
   for i, leg in legs {
-    invariant if stretches.last() is some(last) { last.to == marks[i] }
+    invariant run_between(stretches, marks[0], marks[i])
+    invariant if stretches.last() is some(last) { last.end == windows[i] }
+    invariant every world: World, duty: Duty, period: Period {
+      spent(world, stretches, duty, period)
+        == history.spent(world, marks[0], legs[..i], duty, period)
+    }
 
     stretch = Stretch {
       status: leg.status,
@@ -136,6 +163,14 @@ pub fn Timeline.new(log: History, drift: Drift) -> Timeline {
     if world.drift == drift and result.is_about(world, log) {
       every stretch in result.stretches { stretch.is_true(world) }
     }
+  }
+
+  // The stretches cover the whole log in its order, whatever any clock said.
+  claim run_between(result.stretches, log.first, log.last())
+
+  // Any moment is shown as driving or rest just if the recorder was on, and had been told so.
+  claim every world: World, duty: Duty, period: Period {
+    spent(world, result.stretches, duty, period) == world.recorded(log.entries, duty, period)
   }
 
   marks = log.marks()

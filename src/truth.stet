@@ -1,6 +1,6 @@
 // What the proofs take for granted about the real world. None of this is built, and it shares no
 // number with the code that it judges. All times are in milliseconds.
-import ./entries { Entry }
+import ./entries { Duty, Entry }
 
 // This is millions of years each way, and the time between any two still fits in an Int.
 pub type Time = Int where -(1 << 60) <= it <= 1 << 60
@@ -65,4 +65,28 @@ pub spec fn World.explains(self, log: [Entry]) -> Bool {
   (every entry in log {
     if entry.event is :start(id) { @boot_of(entry) == id }
   }) and every i in 1..log.size { @could_follow(log[i - 1], log[i]) }
+}
+
+// Any span of real time, such as a day.
+pub data Period { start: Int, end: Int } where start <= end
+
+// How much of the time from one entry to a later one lies in the period.
+pub spec fn World.overlap(self, from: Entry, to: Entry, period: Period) -> Int {
+  @time_of(to).clamp(period.start, period.end) - @time_of(from).clamp(period.start, period.end)
+}
+
+// The duty that was last given, unless the recorder has been off or lost an entry since then.
+pub spec fn duty_at_end(log: [Entry]) -> Duty? {
+  last = log.last() else return none
+  if last.event is :duty(given) { return given }
+  earlier = log[..log.size - 1]
+  if earlier.last() is some(before) and was_on(before, last) { duty_at_end(earlier) } else { none }
+}
+
+// How much of the period the recorder was on for, and had been told this duty.
+pub spec fn World.recorded(self, log: [Entry], duty: Duty, period: Period) -> Int {
+  if log.size < 2 { return 0 }
+  (earlier, before, last) = (log[..log.size - 1], log[log.size - 2], log[log.size - 1])
+  counts = was_on(before, last) and duty_at_end(earlier) == duty
+  @recorded(earlier, duty, period) + if counts { @overlap(before, last, period) } else { 0 }
 }
