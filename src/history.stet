@@ -130,7 +130,7 @@ fn interruption(last: Entry, next: Entry) -> Status? {
   }
 }
 
-fn status_of(duty: Duty?) -> Status {
+pub fn status_of(duty: Duty?) -> Status {
   match duty {
     some(:driving) => :driving
     some(:rest) => :rest

@@ -1,6 +1,8 @@
 // Adds up a day's driving, rest and unknown time. All numbers are in milliseconds.
-import ./history { Status }
-import ./timeline { Stretch }
+import ./entries { Duty, Entry }
+import ./history { History }
+import ./timeline { Drift, Stretch, Timeline }
+import ./truth { Period, World }
 
 // A day runs up to its end, and doesn't include it.
 pub data Day { start: Int, end: Int } where start <= end
@@ -9,33 +11,13 @@ pub data Amount { least: Int, most: Int }
 
 pub data Totals { driving: Amount, rest: Amount, unknown: Amount }
 
-// When a stretch really began and ended.
-spec data Truth { start: Int, end: Int }
-
 spec fn Amount.allows(self, amount: Int) -> Bool { @least <= amount <= @most }
 
 spec fn Day.overlap(self, start: Int, end: Int) -> Int {
   max(min(end, @end) - max(start, @start), 0)
 }
 
-spec fn could_be_true(truths: [Truth], stretches: [Stretch]) -> Bool {
-  truths.size == stretches.size
-    and every i in 0..stretches.size { stretches[i].allows(truths[i].start, truths[i].end) }
-}
-
-// How much of the day the first `count` stretches really spent in this status.
-spec fn really_spent(
-  truths: [Truth],
-  stretches: [Stretch],
-  count: Int,
-  status: Status,
-  day: Day,
-) -> Int {
-  if not (0 < count <= stretches.size and count <= truths.size) { return 0 }
-  last = truths[count - 1]
-  really_spent(truths, stretches, count - 1, status, day)
-    + if stretches[count - 1].status == status { day.overlap(last.start, last.end) } else { 0 }
-}
+spec fn Day.period(self) -> Period { Period { start: @start, end: @end } }
 
 fn Day.length(self) -> Int { @end - @start }
 
@@ -56,13 +38,14 @@ fn Day.share_of(self, stretch: Stretch) -> Amount {
   Amount { least: max(least, 0), most: max(most, 0) }
 }
 
-fn Day.spent(self, stretches: [Stretch], status: Status) -> Amount {
-  claim every truths: [Truth] {
-    if could_be_true(truths, stretches) {
-      result.allows(really_spent(truths, stretches, stretches.size, status, self))
+fn Day.spent(self, stretches: [Stretch], duty: Duty) -> Amount {
+  claim every world: World {
+    if every stretch in stretches { stretch.is_true(world) } {
+      result.allows(timeline.spent(world, stretches, duty, @period()))
     }
   }
 
+  status = history.status_of(duty)
   var total = Amount { least: 0, most: 0 }
   for stretch in stretches {
     if stretch.status != status { continue }
@@ -75,12 +58,13 @@ fn Day.spent(self, stretches: [Stretch], status: Status) -> Amount {
 
 // All of the day that isn't recorded driving or rest is unknown, even before or after the log.
 pub fn Day.totals(self, stretches: [Stretch]) -> Totals {
-  claim every truths: [Truth] {
-    driven = really_spent(truths, stretches, stretches.size, :driving, self)
-    rested = really_spent(truths, stretches, stretches.size, :rest, self)
+  claim every world: World {
+    driven = timeline.spent(world, stretches, :driving, @period())
+    rested = timeline.spent(world, stretches, :rest, @period())
 
     // Real stretches don't overlap, so they can't add up to more than the day.
-    if could_be_true(truths, stretches) and driven + rested <= @end - @start {
+    if (every stretch in stretches { stretch.is_true(world) })
+        and driven + rested <= @end - @start {
       result.driving.allows(driven)
         and result.rest.allows(rested)
         and result.unknown.allows(@end - @start - driven - rested)
@@ -102,4 +86,28 @@ pub fn Day.totals(self, stretches: [Stretch]) -> Totals {
       most: @length() - driving.least - rest.least,
     },
   }
+}
+
+// Real time only runs forward, so no moment is counted twice.
+proof fn nothing_counts_twice(world: World, log: [Entry], period: Period) {
+  require world.explains(log) and log.size > 0
+  claim world.recorded(log, :driving, period) + world.recorded(log, :rest, period)
+    <= world.overlap(log[0], log[log.size - 1], period)
+
+  if log.size > 1 { nothing_counts_twice(world, log[..log.size - 1], period) }
+}
+
+// From a log's entries to a day's totals: what was really recorded lies within what's worked out.
+pub proof fn totals_are_true(world: World, log: History, drift: Drift, day: Day) {
+  require world.drift == drift
+  claim if Timeline(log, drift) returns placed and placed.is_about(world, log) {
+    shown = day.totals(placed.stretches)
+    driven = world.recorded(log.entries, :driving, day.period())
+    rested = world.recorded(log.entries, :rest, day.period())
+    shown.driving.allows(driven)
+      and shown.rest.allows(rested)
+      and shown.unknown.allows(day.end - day.start - driven - rested)
+  }
+
+  if world.explains(log.entries) { nothing_counts_twice(world, log.entries, day.period()) }
 }

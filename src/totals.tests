@@ -1,4 +1,5 @@
 import ./entries { Entry }
+import ./history { Status }
 import ./placement { Length, Window }
 import ./timeline { Timeline }
 import ./trips { Step, Trip }
