@@ -136,3 +136,24 @@ test "driving with no date is reported, and gets its date when a reading arrives
     expect report_rows("") == ["2027-03-01 2:00:00 1:00:00 21:00:00"]
   })
 }
+
+test "driving in a last boot with no reading may be on any later day, and is in the note" {
+  with_night(() => {
+    write_startup(4, [(0s, :start("d")), (0s, :duty(:driving)), (2h, :alive)])
+    note = "Driving that no clock reading can date, and that may fall on other days: 2:00:00"
+    expect report_rows("").last() == note
+    expect report_rows("--from 2030-01-01")
+      == ["2030-01-01 0:00:00 to 2:00:00 0:00:00 22:00:00 to 24:00:00", note]
+  })
+}
+
+test "so may driving in a first boot with no reading, on any earlier day" {
+  scenarios.run(main.main, autostart: false, () => {
+    write_startup(1, [(0s, :start("a")), (0s, :duty(:driving)), (2h, :alive)])
+    write_startup(2, [(0s, :start("b")), (0s, clock("2027-03-01T12:00:00Z"))])
+    expect report_rows("") == [
+      "2027-03-01 0:00:00 to 2:00:00 0:00:00 22:00:00 to 24:00:00",
+      "Driving that no clock reading can date, and that may fall on other days: 2:00:00",
+    ]
+  })
+}

@@ -5,12 +5,33 @@ import zone { Zone }
 import ./placement { Length, Window }
 import ./timeline { Stretch }
 import ./totals { Amount, Day }
+import ./truth { World }
+
+spec fn rounds_down_to(ms: Int, seconds: Int) -> Bool { 0 <= ms - seconds * 1000 < 1000 }
+spec fn rounds_up_to(ms: Int, seconds: Int) -> Bool { 0 <= seconds * 1000 - ms < 1000 }
 
 fn hours_text(seconds: Int) -> Text {
+  claim every h: Size, m: u8, s: u8 {
+    if m < 60 and s < 60 and h * 3600 + m * 60 + s == seconds {
+      result == "{h}:{Int(m).zero_pad(2)}:{Int(s).zero_pad(2)}"
+    }
+  }
+
   "{seconds / 3600}:{(seconds / 60 % 60).zero_pad(2)}:{(seconds % 60).zero_pad(2)}"
 }
 
 fn amount_text(least_ms: Int, most_ms: Int?) -> Text {
+  claim every down: Int, up: Int {
+    if rounds_down_to(least_ms, down) and most_ms is some(ms) and rounds_up_to(ms, up) {
+      (low, high) = (hours_text(down), hours_text(up))
+      result == if low == high { low } else { "{low} to {high}" }
+    }
+  }
+
+  claim every down: Int {
+    if rounds_down_to(least_ms, down) and most_ms is none { result == "{hours_text(down)} or more" }
+  }
+
   least = hours_text(least_ms.floor_div(1000))
   most = hours_text((most_ms else return "{least} or more").ceil_div(1000))
   if least == most { least } else { "{least} to {most}" }
@@ -25,6 +46,19 @@ fn time_text(seconds: Int?, home: Zone) -> Text {
 }
 
 fn window_cells(window: Window, home: Zone) -> (Text, Text) {
+  claim every down: Int {
+    if window.earliest is some(ms) and rounds_down_to(ms, down) {
+      result.0 == time_text(down, home)
+    }
+  }
+
+  claim every up: Int {
+    if window.latest is some(ms) and rounds_up_to(ms, up) { result.1 == time_text(up, home) }
+  }
+
+  claim (if window.earliest is none { result.0 == "unknown" })
+    and (if window.latest is none { result.1 == "unknown" })
+
   (
     time_text(window.earliest.map(ms => ms.floor_div(1000)), home),
     time_text(window.latest.map(ms => ms.ceil_div(1000)), home),
@@ -83,8 +117,21 @@ fn day_of(date: Date, home: Zone) -> Day {
 
 fn total_text(amount: Amount) -> Text { amount_text(amount.least, amount.most) }
 
-// Tells of the driving that no listed day is sure to account for, so that it can't go unnoticed.
-fn undated_note(stretches: [Stretch]) -> Text {
+// Adds up the driving that has no earliest or no latest time.
+fn undated_driving(stretches: [Stretch]) -> Length {
+  claim every world: World {
+    if every stretch in stretches { stretch.is_true(world) } {
+      result.allows(stretches.sum(stretch => {
+        is_dated = stretch.start.earliest is not none and stretch.end.latest is not none
+        if stretch.status is not :driving or is_dated {
+          0
+        } else {
+          world.time_of(stretch.to) - world.time_of(stretch.from)
+        }
+      }))
+    }
+  }
+
   var total = Length { shortest: 0, longest: 0 }
   for stretch in stretches {
     if stretch.status is :driving
@@ -93,6 +140,12 @@ fn undated_note(stretches: [Stretch]) -> Text {
     }
   }
 
+  total
+}
+
+// Tells of the driving that no listed day is sure to account for, so that it can't go unnoticed.
+fn undated_note(stretches: [Stretch]) -> Text {
+  total = undated_driving(stretches)
   if total.longest == 0 { return "" }
   "Driving that no clock reading can date, and that may fall on other days: {length_text(total)}\n"
 }
