@@ -1,0 +1,150 @@
+// These tests put a simulated trip on a disk, run the office's commands on it, and read what they
+// print back into numbers. They cover the steps on either side of the proofs.
+import time
+import server/scenarios { CommandResult, run_command, write_file }
+import ./logs
+import ./main
+import ./trips { Step, Trip }
+
+with scenarios
+
+const day_ms = 24h.ms()
+
+// The office keeps Indian time, so that the zone can't be ignored.
+const offset = "+05:30"
+
+// Makes a TZif file that has one offset, named IST, and no changes.
+fn zone_file() -> List<u8> {
+  var file = copy "TZif".bytes
+  file.grow_by(32, 0)
+  for number in [1, 4, 19_800] { file.put_be32(u32(number)) }
+  file + [0, 0, 'I', 'S', 'T', 0]
+}
+
+// Saves what's left of the trip's log. A damaged line has one byte too many.
+fn save(trip: Trip) {
+  for startup, facts in trip.facts.group_by(fact => fact.entry.startup) {
+    lines = facts
+      .map(fact => match fact.loss {
+        none => "{fact.entry.line()}\n"
+        some(:damaged) => "{fact.entry.line()} \n"
+        some(:removed) => ""
+      })
+      .join("")
+    if not lines.is_empty() { write_file("log/{logs.file_name(startup)}", lines) }
+  }
+}
+
+fn with_log(trip: Trip, scene: fn()) {
+  scenarios.run(main.main, autostart: false, () => {
+    write_file("/usr/share/zoneinfo/Asia/Kolkata", zone_file())
+    save(trip)
+    scene()
+  })
+}
+
+fn run_in_office(command: Str) -> CommandResult { run_command("{command} log --zone Asia/Kolkata") }
+
+fn set_aside(shown: CommandResult) -> List<Text> {
+  shown.stderr.lines().filter_map(line => {
+    (try line.strip_prefix("dutylog: clock reading ")).cut(' ').0
+  })
+}
+
+// Returns the cells of each row below the heading.
+fn rows_of(shown: CommandResult) -> List<List<Text>> {
+  printed = shown.stdout.cut_text("\n\n").0
+  printed.lines()[1..].map(line => {
+    line.split_text("  ").filter(cell => not cell.is_blank()).map(cell => "{cell.trim()}")
+  })
+}
+
+// Reads a time such as "2027-03-01 20:59:59 IST".
+fn time_in(cell: Str) -> Int? {
+  if cell == "unknown" { return none }
+  [date, clock, "IST"] = cell.words().list() else panic("not a time: {cell}")
+  (time.parse("{date}T{clock}{offset}") else panic("not a time: {cell}")).ms()
+}
+
+fn hours_in(text: Str) -> Int {
+  [h, m, s] = text.split(':').filter_map(part => part.to_int()) else panic("not hours: {text}")
+  ((h * 60 + m) * 60 + s) * 1000
+}
+
+// Whether a cell such as "1:00:00 to 1:00:01" allows for this many milliseconds.
+fn allows(cell: Str, ms: Int) -> Bool {
+  match cell.words().list() {
+    [exact] => hours_in(exact) == ms
+    [least, "to", most] => hours_in(least) <= ms <= hours_in(most)
+    [least, "or", "more"] => hours_in(least) <= ms
+    else => panic("not an amount: {cell}")
+  }
+}
+
+test "each row of a printed timeline is true" (steps: List<Step>) {
+  trip = Trip(steps)
+  with_log(trip, () => {
+    shown = run_in_office("timeline")
+    rows = rows_of(shown)
+    labels = trip.survivors().map(fact => fact.entry.label())
+    listed = rows.map(row => row[0])
+    expect listed == labels.filter(label => listed.has(label))
+    if labels.size > 1 {
+      expect listed.first() == labels.first() and listed.last() == labels.last()
+    }
+
+    for i, row in rows {
+      start = trip.time_of(row[0])
+      end = trip.time_of((rows.get(i + 1) else row)[0])
+      expect trip.recorded(:driving, start, end)
+        == if row[3] == "driving" { end - start } else { 0 }
+      expect trip.recorded(:rest, start, end) == if row[3] == "rest" { end - start } else { 0 }
+      expect row[3] is "driving" | "rest" or row[3].starts_with("unknown (")
+      if trip.misleads(set_aside(shown)) { continue }
+
+      expect (time_in(row[1]) else start) <= start <= (time_in(row[2]) else start)
+      if i + 1 < rows.size { expect allows(row[4], end - start) }
+    }
+  })
+}
+
+test "each day of a printed report is true, and no driving goes unmentioned" (steps: List<Step>) {
+  trip = Trip(steps)
+  with_log(trip, () => {
+    shown = run_in_office("report")
+    if trip.misleads(set_aside(shown)) { return }
+
+    var unlisted = trip.recorded(:driving, 0, Int.max_value())
+    for row in rows_of(shown) {
+      start = time_in("{row[0]} 00:00:00 IST") else panic("not a day")
+      driving = trip.recorded(:driving, start, start + day_ms)
+      rest = trip.recorded(:rest, start, start + day_ms)
+      expect allows(row[1], driving) and allows(row[2], rest)
+      expect allows(row[3], day_ms - driving - rest)
+      unlisted -= driving
+    }
+
+    note = shown.stdout.cut_text("may fall on other days: ").1 else "0:00:00"
+    expect 0 <= unlisted <= hours_in(note.words().last() else "")
+  })
+}
+
+test "the office is warned of an entry that's lost before another, and never of a sound log" (
+  steps: List<Step>,
+) {
+  trip = Trip(steps)
+  with_log(trip, () => {
+    shown = run_in_office("timeline")
+    expect shown.exit_code == if shown.stderr.is_empty() { 0 } else { 3 }
+    if trip.facts.all(fact => fact.loss is none and not fact.is_wrong_reading()) {
+      expect shown.stderr == ""
+    }
+
+    for i in 1..trip.facts.size {
+      entry = trip.facts[i].entry
+      if trip.facts[i].loss is none and entry.number > 1 and trip.facts[i - 1].loss is not none {
+        expect shown.stderr.contains("{logs.file_name(entry.startup)} has damaged or missing")
+      }
+    }
+  })
+}
