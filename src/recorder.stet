@@ -65,6 +65,9 @@ fn event_for(request: Request, at: Elapsed, may_have_slept: Bool) -> Event? {
 }
 
 fn Recorder.save(edit self, at: Elapsed, event: Event) -> Entry {
+  // No entry vouches for time that hasn't been checked for an absence.
+  proved require event is :resume or at <= max(@checked.elapsed, @saved_at)
+
   @saved_at = at
   @log.save(at, event)
 }
@@ -87,6 +90,18 @@ fn Recorder.resume(edit self, now: Elapsed) {
 // Returns the elapsed time. An entry vouches for the time before it, so this first saves any
 // absence.
 fn Recorder.check_in(edit self) -> Elapsed {
+  claim if succeeds {
+    last kernel.uptime returned uptime and @checked == uptime and result == uptime.elapsed
+  }
+
+  // Half a second of sleep, or over 20 seconds without a check, is saved as an absence.
+  claim if succeeds {
+    passed = @checked.elapsed - old @checked.elapsed
+    awake = @checked.awake - old @checked.awake
+    (passed - awake >= 500 or passed > 20_000)
+      == any logs.Writer.save(_, at, event) returned _ { at == result and event is :resume }
+  }
+
   now = kernel.uptime()
   if was_away(@checked, now) { @resume(now.elapsed) }
   @checked = now
@@ -99,9 +114,11 @@ fn Recorder.save_now(edit self, event: Event) {
 }
 
 fn Recorder.handle(edit self, request: Request) -> Reply {
-  claim if succeeds and result is :saved(_) {
-    any logs.Writer.save(_, at, event) returned _ {
-      request.sent_at <= at and event_for(request, at, request.sent_at < @awake_since) == event
+  claim if succeeds and result is :saved(label) {
+    any logs.Writer.save(_, at, event) returned entry {
+      label == entry.label()
+        and request.sent_at <= at
+        and event_for(request, at, request.sent_at < @awake_since) == event
     }
   }
 
@@ -145,6 +162,8 @@ fn Recorder.serve(edit self, listener: net.Conn, signals: sockets.SignalQueue) {
 // Records until a signal stops it. SIGPWR, which warns that the power is failing, brings the next
 // heartbeat forward. A failed save ends the run, so that no later entry vouches for a lost one.
 pub fn run(folder: Path) {
+  claim never uses logs.Writer.save except [Recorder.save]
+
   sockets.receive_signals([:term, :int, :hup, :pwr], signals => {
     boot_id = kernel.boot_id()
     io.make_folders(folder)

@@ -95,3 +95,48 @@ test "a reading that waited through a sleep allows for the error in measuring it
 }
 
 fn last_event() -> Event? { logs.read("log").history?.last().event }
+
+type Pause = Int where 0 <= it <= 25_000
+type Nap = Int where 500 <= it <= 25_000
+
+type Step =
+  | pause(Pause)
+  | sleep(Nap)
+  | heartbeat
+  | tell(entries.Duty, waited: Pause)
+  | restart(Pause)
+
+test "no time that the recorder was away for is driving or rest" (steps: List<Step>) {
+  var recorder = start_recorder(), absences = List<(Int, Int)>()
+  _ = recorder.tell(:duty(:rest))
+  for step in steps + [:heartbeat] {
+    before = kernel.uptime().elapsed
+    match step {
+      :pause(ms) => {
+        _ = tasks.sleep(Duration.from_ms(ms))
+        if ms > 20_000 { absences.push((before, before + ms)) }
+      }
+      :sleep(ms) => {
+        Process.time_asleep += Duration.from_ms(ms)
+        absences.push((before, before + ms))
+      }
+      :heartbeat => recorder.save_now(:alive)
+      :tell(duty, waited) =>
+        _ = recorder.handle(Request { sent_at: max(before - waited, 0), news: :duty(duty) })
+      :restart(ms) => {
+        _ = tasks.sleep(Duration.from_ms(ms))
+        absences.push((before, before + ms))
+        recorder = start_recorder()
+      }
+    }
+  }
+
+  log = logs.read("log").history else panic("nothing was saved")
+  for stretch in timeline.Timeline(log, 0).stretches {
+    (start, end) = (stretch.from.elapsed, stretch.to.elapsed)
+    expect start <= end
+    if stretch.status is :driving | :rest {
+      expect absences.all(((from, to)) => min(end, to) <= max(start, from))
+    }
+  }
+}
