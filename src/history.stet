@@ -52,6 +52,11 @@ pub type History {
   claim @entries.first() == @first and @entries.last() == @mark(@legs.size)
   claim every leg in @legs { @entries.has(leg.end) }
 
+  // Driving and rest only cover time that the recorder counted, within one startup.
+  claim every i, leg in @legs {
+    if leg.status is :driving | :rest { leg.boot is :same and @mark(i).startup == leg.end.startup }
+  }
+
   // No clock reading is left out.
   claim every entry in @entries {
     if entry.event is :clock(_) {
@@ -125,6 +130,8 @@ fn interruption(last: Entry, next: Entry) -> Status? {
     :lost
   } else if last.event is :stop or next.event is :resume | :start(_) {
     :off
+  } else if next.elapsed < last.elapsed {
+    :off  // The count went back, so there's no telling how long the recorder was away.
   } else {
     none
   }

@@ -51,3 +51,9 @@ test "without its first entry, a startup may belong to any boot" {
 test "a missing startup is lost time" {
   expect legs_of(startup(1, resting) + startup(3, [:start("c")])).ends_with("lost new 3.1")
 }
+
+test "time that the recorder didn't count isn't rest, even within a startup" {
+  var log = startup(1, resting + [:alive, :alive])
+  log[4].elapsed = 2500
+  expect legs_of(log) == "undeclared same 1.2, rest same 1.4, off unsure 1.5, undeclared same 1.6"
+}

@@ -185,9 +185,18 @@ pub fn Timeline.new(log: History, drift: Drift) -> Timeline {
     known[i] == if outvoted.has(i) { Window {} } else { reading_of(mark) }
   }
 
+  // No entry comes twice, so one that's set aside isn't still in use at another position.
+  spec are_distinct = every i in 0..marks.size {
+    every k in 0..i { marks[k] != marks[i] }
+  }
+
   prove every world: World {
-    if world.explains(log.entries) {
-      every i, mark in marks { set_aside.has(mark) == outvoted.has(i) }
+    if world.explains(log.entries) { are_distinct }
+  }
+
+  prove if are_distinct {
+    every i, mark in marks {
+      if set_aside.has(mark) { outvoted.has(i) }
     }
   }
 

@@ -20,6 +20,7 @@ pub spec fn World.boot_of(self, entry: Entry) -> Text? { @boot_ids.get(entry.sta
 pub spec fn was_on(last: Entry, next: Entry) -> Bool {
   next.startup == last.startup
     and next.number == last.number + 1
+    and next.elapsed >= last.elapsed
     and last.event is not :stop
     and next.event is :duty(_) | :clock(_) | :alive | :stop
 }
