@@ -64,6 +64,21 @@ test "a line that's damaged, removed or moved is reported, and the rest are read
   expect labels().join(" ") == "1.1 1.3 1.4" and read("log").flaws == [:damaged(1)]
 }
 
+test "a line that's repeated or added is reported, and isn't read as an entry" {
+  save_startups(1)
+  var lines = io.read_text(first_file).lines().map(line => "{line}\n")
+  lines.insert(2, each(lines[0], lines[1], "junk\n"))
+  Fs.files[first_file] = lines.join("").into_bytes()
+  expect labels().join(" ") == "1.1 1.2 1.3 1.4" and read("log").flaws == [:damaged(1)]
+}
+
+test "startups keep their order when their names grow a digit" {
+  io.make_folders("log")
+  Fs.files["log/999999.log"] = []
+  save_startups(3)
+  expect labels().filter(label => label.ends_with(".1")).join(" ") == "999999.1 1000000.1 1000001.1"
+}
+
 test "an end that's too long to be one torn line is damage" {
   save_startups(1)
   Fs.files[first_file].grow_by(512, 0)

@@ -157,3 +157,39 @@ test "so may driving in a first boot with no reading, on any earlier day" {
     ]
   })
 }
+
+test "the report lists every day that a stretch could reach" {
+  scenarios.run(main.main, autostart: false, () => {
+    write_startup(1, [
+      (0s, :start("a")),
+      (0s, :duty(:driving)),
+      (24h, clock("2027-03-02T00:00:00Z")),
+    ])
+    expect report_rows("").map(row => row.first_bytes(10)).join(" ")
+      == "2027-02-28 2027-03-01 2027-03-02"
+
+    write_startup(1, [
+      (0s, :start("a")),
+      (0s, :duty(:driving)),
+      (1h, clock("2027-03-01T23:59:59.5Z")),
+    ])
+    expect report_rows("").map(row => row.first_bytes(10)).join(" ") == "2027-03-01 2027-03-02"
+  })
+}
+
+test "both commands allow for all the drift that the office gives" {
+  scenarios.run(main.main, autostart: false, () => {
+    write_startup(1, [(0s, :start("a")), (0s, :duty(:driving)), (10h, :stop)])
+    command = each("timeline", "report")
+    expect run_command("{command} log --drift 100000").stdout.contains("9:00:00 to 11:00:00")
+    expect run_command("{command} log --drift 100001").exit_code == 2
+  })
+}
+
+test "a run of missing startups is one warning" {
+  with_night(() => {
+    write_startup(7, [(0s, :start("g"))])
+    shown = run_command("report log")
+    expect shown.exit_code == 3 and shown.stderr == "dutylog: startups 4 to 6 are missing\n"
+  })
+}

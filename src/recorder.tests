@@ -94,6 +94,24 @@ test "a reading that waited through a sleep allows for the error in measuring it
   expect last_event() == :clock(reading)
 }
 
+test "so does one that was sent before the recorder started" {
+  reading = Reading { earliest: 70_000, latest: 70_000 }
+  request = Request { sent_at: kernel.uptime().elapsed, news: :clock(reading) }
+  Process.time_asleep += 4s
+  var recorder = start_recorder()
+  expect recorder.handle(request) == :saved("1.2")
+  expect last_event() == :clock(Reading { earliest: 71_600, latest: 76_400 })
+}
+
+test "a request may be ten seconds late, and no more" {
+  var recorder = start_recorder()
+  request = Request { sent_at: kernel.uptime().elapsed, news: :duty(:rest) }
+  _ = tasks.sleep(10s)
+  expect recorder.handle(request) == :saved("1.2")
+  _ = tasks.sleep(1ms)
+  expect recorder.handle(request) == :refused(:stale) and last_event() == :resume
+}
+
 fn last_event() -> Event? { logs.read("log").history?.last().event }
 
 type Pause = Int where 0 <= it <= 25_000
