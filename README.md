@@ -48,17 +48,33 @@ Half a year of log is about 115 MB, and takes half a second and 85 MB of memory 
 
 ## What's proved
 
+On the truck:
 - The program can only add to a file, and never rewrites or removes one. It never reads the computer's date.
-- A request is only judged saved once its entry has been written and synced.
-- The time between two entries counts as driving or rest exactly when that duty was given, and the log shows no restart, sleep or lost entry since.
-- Placing entries never rules out a time that fits the readings used and the lengths between them. The earliest times keep the recorded order, and so do the latest.
-- If each stretch lies within its bounds, and they don't add up to more than the day, then the day's recorded driving, recorded rest and unknown time lie within its totals.
+- A request is only judged saved once its entry has been written and synced, and the reply names that entry. Getting the reply to the caller is only tested.
+- No entry vouches for time that the recorder hasn't checked, and a check saves an absence if it finds half a second of sleep, or that the last one was over 20 seconds ago. It finds sleep by comparing a clock that counts it with one that doesn't.
+- A clock reading is rounded outward to milliseconds. If it was true when it was sent, it's true once it has been moved on to its entry's time. Deciding whether it waited through a sleep is only tested.
+
+In the office, from the entries that were read, whichever others were lost:
+- The stretches cover the log in its recorded order, and each ends as the next begins.
+- Time counts as driving or rest exactly when that duty was given, and the log shows no restart, sleep, lost entry or step back in elapsed time since.
+- Each stretch really began, ended and lasted within its bounds.
+- Each day's recorded driving, recorded rest and unknown time lie within its totals, and the driving that has no earliest or no latest time lies within the note's total.
+- A time or an amount is rounded outward to the next whole second, and an amount is written as the right hours, minutes and seconds.
+
+Those proofs begin once the files have been read, and end at the cells of the tables. They say that the bounds are true, but not that they're narrow, nor that a run finishes. Only two steps are proved to be as narrow as they can be: allowing for drift, and placing entries between readings.
 
 ## What's only tested or checked
 
 - Saved entries survive kills, power cuts and failing disks. That's tested on a simulated disk, and kills on a real one too.
-- The steps above fit together. Generated trips check that the true times and totals lie within those worked out.
-- Noticing sleep, the socket, reading damaged files, choosing which readings to set aside, time zones and printing are tested. Sleep is only tested with made-up clock values.
-- Every report and timeline checks that the readings it uses can all be true.
+- Reading files in order, skipping damage and warning of it, where a day begins and which days are listed, writing dates, and putting each cell in its place are tested. Generated trips are saved to a simulated disk, and what the commands print is read back and compared with what really happened. They have power cuts, clean stops, inexact sleep, wrong readings, lost and damaged entries, and missing startups.
+- Choosing which readings to set aside is tested against comparing every pair. Every report and timeline also checks that the readings it uses can all be true, and would stop if they couldn't.
+- How narrow the bounds are is tested on examples that were worked out by hand.
+- The socket and signals are tested on a simulated kernel and a real one. Sleep is only tested on a simulated one.
 
-All of it takes for granted that the disk honors a sync, that the kernel counts sleep in the time since boot, and that a reading which isn't outvoted is as accurate as it says. The checksums catch damage, but not forgery.
+## What's taken for granted
+
+src/truth.stet says what the proofs assume of time, and a test checks that the generated trips meet it.
+- A reading that isn't outvoted is as accurate as it says, counting the time that its command takes to start.
+- Elapsed time is within `--drift` of real time, and within two more seconds where the recorder was off or entries are lost. Time is counted in whole milliseconds, so a bound can be out by less than one.
+- The kernel counts sleep in the time since boot. A sleep that it measures as under half a second is taken for waking time.
+- Each boot has its own ID, and the disk honors a sync. The checksums catch damage, but not forgery.

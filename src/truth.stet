@@ -1,5 +1,5 @@
-// What the proofs take for granted about the real world. None of this is built, and it shares no
-// number with the code that it judges. All times are in milliseconds.
+// What the proofs take for granted about the real world, and what they count as recorded. None of
+// this runs, and it shares no number with the code that it judges. All times are in milliseconds.
 import ./entries { Duty, Entry }
 
 // This is millions of years each way, and the time between any two still fits in an Int.
