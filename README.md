@@ -51,7 +51,7 @@ Half a year of log is about 115 MB, and takes half a second and 85 MB of memory 
 On the truck:
 - The program can only add to a file, and never rewrites or removes one. It never reads the computer's date.
 - A request is only judged saved once its entry has been written and synced, and the reply names that entry. Getting the reply to the caller is only tested.
-- No entry vouches for time that the recorder hasn't checked, and a check saves an absence if it finds half a second of sleep, or that the last one was over 20 seconds ago. It finds sleep by comparing a clock that counts it with one that doesn't.
+- A check saves an absence if it finds half a second of sleep, or that the last check was over 20 seconds ago. It finds sleep by comparing a clock that counts it with one that doesn't. No other entry vouches for time after the last check. That the recorder only notes a check when it makes one is only tested.
 - A clock reading is rounded outward to milliseconds. If it was true when it was sent, it's true once it has been moved on to its entry's time. Deciding whether it waited through a sleep is only tested.
 
 In the office, from the entries that were read, whichever others were lost:
@@ -59,9 +59,9 @@ In the office, from the entries that were read, whichever others were lost:
 - Time counts as driving or rest exactly when that duty was given, and the log shows no restart, sleep, lost entry or step back in elapsed time since.
 - Each stretch really began, ended and lasted within its bounds.
 - Each day's recorded driving, recorded rest and unknown time lie within its totals, and the driving that has no earliest or no latest time lies within the note's total.
-- A time or an amount is rounded outward to the next whole second, and an amount is written as the right hours, minutes and seconds.
+- A time or an amount is rounded outward to whole seconds, and an amount is written as the right hours, minutes and seconds.
 
-Those proofs begin once the files have been read, and end at the cells of the tables. They say that the bounds are true, but not that they're narrow, nor that a run finishes. Only two steps are proved to be as narrow as they can be: allowing for drift, and placing entries between readings.
+Those proofs begin once the files have been read, and end at the cells of the tables. They say that the bounds are true, but not that they're narrow, nor that a run finishes. Only two steps are proved to be as narrow as they can be, to a millisecond: allowing for drift, and placing entries between readings.
 
 ## What's only tested or checked
 
@@ -75,6 +75,6 @@ Those proofs begin once the files have been read, and end at the cells of the ta
 
 src/truth.stet says what the proofs assume of time, and a test checks that the generated trips meet it.
 - A reading that isn't outvoted is as accurate as it says, counting the time that its command takes to start.
-- Elapsed time is within `--drift` of real time, and within two more seconds where the recorder was off or entries are lost. Time is counted in whole milliseconds, so a bound can be out by less than one.
+- Elapsed time is within `--drift` of real time, and within two more seconds where the recorder was off or entries are lost. Time is counted in whole milliseconds, so a bound can be out by a fraction of one for each boot.
 - The kernel counts sleep in the time since boot. A sleep that it measures as under half a second is taken for waking time.
 - Each boot has its own ID, and the disk honors a sync. The checksums catch damage, but not forgery.
