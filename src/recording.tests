@@ -159,6 +159,18 @@ test "a slow disk doesn't turn driving into rest" {
   })
 }
 
+test "nor does a heartbeat that falls due while the change is waiting" {
+  with_truck(() => {
+    _ = start_recorder()
+    set_disk_fault(:slow(12s))
+    _ = start_command("rest log")
+    wait(3s)
+    set_disk_fault(:ok)
+    expect run_command("drive log").exit_code == 0
+    expect story(1) == `0 start("first"), 1 duty(rest), 4 duty(driving)`
+  })
+}
+
 // Sends the recorder a line that's made from the present elapsed time.
 fn send_raw(line: fn(Int) -> Text) -> Reply? {
   main_host().run_function(() => {
