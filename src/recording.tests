@@ -6,11 +6,13 @@ import server/scenarios {
 import json
 import net
 import tasks
-import ./entries { Entry }
+import ./entries { Duty, Entry }
+import ./history { History }
 import ./kernel
 import ./requests { Reply, Request }
 import ./logs
 import ./main
+import ./timeline { Timeline }
 
 with scenarios
 
@@ -235,6 +237,76 @@ test "whatever fails, an entry that was said to be saved is kept, and no byte is
       expect saved(1).any(entry => {
         entry.event == :duty(duty) and answer.stdout == "saved {entry.label()}\n"
       })
+    }
+  })
+}
+
+type Seconds = Int where 1 <= it <= 19
+
+type Happening =
+  | tell(Duty)
+  | read_clock
+  | slow_disk(Seconds)  // The syncs that begin before the next step take this long.
+  | warn_of_power
+
+data Step { happening: Happening, then_wait: Seconds }
+
+// A duty that the driver began, and the command that said so.
+data Change { at: Int, duty: Duty, command: HostProcess }
+
+fn elapsed_now() -> Int { main_host().run_function(() => kernel.uptime().elapsed) }
+
+// Plays the steps to a recorder, which is then stopped with any callers still waiting.
+fn play(steps: [Step]) -> List<Change> {
+  recorder = start_recorder()
+  var changes = List<Change>()
+  for step in steps {
+    match step.happening {
+      :tell(duty) => {
+        at = elapsed_now()
+        command = start_command(if duty is :driving { "drive log" } else { "rest log" })
+        changes.push(Change { at, duty, command })
+      }
+      :read_clock => _ = start_command("clock log 2027-03-01T12:00:00Z")
+      :slow_disk(seconds) => set_disk_fault(:slow(1s * seconds), optional: true)
+      :warn_of_power => recorder.signal(:pwr)
+    }
+
+    wait(1s * step.then_wait)
+    if step.happening is not :slow_disk(_) { set_disk_fault(:ok) }
+  }
+
+  set_disk_fault(:ok)
+  recorder.signal(:term)
+  expect recorder.wait_for_exit(60s) == 0
+  changes
+}
+
+test "no time is shown as one duty once the driver has called with the other" (steps: List<Step>) {
+  with_truck(() => {
+    changes = play(steps)
+    log = saved(1)
+    var past = History(log[0])
+    for entry in log[1..] { past.add(entry) }
+
+    for stretch in Timeline(past, 0).stretches {
+      if stretch.status is not (:driving | :rest) { continue }
+      for i, change in changes {
+        until = changes.get(i + 1)?.at else Int.max_value()
+        if max(change.at, stretch.from.elapsed) < min(until, stretch.to.elapsed) {
+          expect stretch.status == history.status_of(change.duty)
+        }
+      }
+    }
+
+    // A saved change has its true time, unless the time up to it is unknown.
+    for change in changes {
+      if change.command.wait_for_exit(60s) != 0 { continue }
+      entry = log.first_where(entry => change.command.stdout() == "saved {entry.label()}\n")
+        else panic("a saved entry is in the log")
+      expect entry.event == :duty(change.duty)
+      expect entry.elapsed == change.at
+        or log.any(earlier => earlier.event is :resume and earlier.elapsed == entry.elapsed)
     }
   })
 }
