@@ -19,7 +19,8 @@
 ## Other rules
 - The time from a startup's last entry to a power cut is unknown, like the time off that follows it.
 - The recorder counts as off if the computer slept for half a second or more, if it went over 20 seconds without running, or if its elapsed time went back. It then forgets the duty.
-- An entry has the time when its command was run, or that of the entry before it if that's later.
+- An entry has the time when its command was run, or that of the entry before it if that's later. A heartbeat is held back until the waiting commands have been answered, so it doesn't move them.
+- A recorder that's stopped while commands are waiting saves no stop entry, and those that it hasn't answered fail. The time from its last entry is unknown.
 - A clock reading that had to wait is moved on to its entry's time. It's widened by a tenth of the wait each way, and by two more seconds if the recorder was off for some of it.
 - A request that takes over 10 seconds to reach the recorder is refused, and the duty is forgotten.
 - A recorder that can't save an entry exits with 1.

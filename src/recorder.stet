@@ -108,11 +108,6 @@ fn Recorder.check_in(edit self) -> Elapsed {
   now.elapsed
 }
 
-fn Recorder.save_now(edit self, event: Event) {
-  now = @check_in()
-  _ = @save(now, event)
-}
-
 fn Recorder.handle(edit self, request: Request) -> Reply {
   claim if succeeds and result is :saved(label) {
     any logs.Writer.save(_, at, event) returned entry {
@@ -140,22 +135,53 @@ fn Recorder.answer(edit self, client: net.Conn) {
   client.add("{json.encode(reply)}\n") catch _ {}  // A client needn't stay for its answer.
 }
 
+fn client_in(take accepted: Net.accept) -> net.Conn? {
+  match take accepted {
+    :ok(client) => client
+    :timed_out | :canceled => none
+    :closed | :malformed => fail error.other("the recorder's socket has stopped working")
+  }
+}
+
+// Returns a client that has already called. The sleep only ends the wait if there's none.
+fn waiting_client(listener: net.Conn) -> net.Conn? {
+  (accepted, _) = tasks.race(() => Net.accept(listener), () => tasks.sleep(1ms))
+  client_in(accepted)
+}
+
+// Saves an entry which says that the duty has held until now. A client that's waiting may say that
+// it hasn't, so that one is answered instead, and this returns false.
+fn Recorder.vouch(edit self, event: Event, listener: net.Conn) -> Bool {
+  now = @check_in()
+  if waiting_client(listener) is some(client) {
+    @answer(client)
+    return false
+  }
+
+  _ = @save(now, event)
+  true
+}
+
 fn Recorder.until_heartbeat(self) -> Duration {
   Duration.from_ms(max(@saved_at + heartbeat_ms - kernel.uptime().elapsed, 0))
 }
 
 fn Recorder.serve(edit self, listener: net.Conn, signals: sockets.SignalQueue) {
+  var is_power_failing = false  // SIGPWR has come, and its heartbeat isn't saved yet.
   while not tasks.is_canceled() {
-    wait = @until_heartbeat()
+    wait = if is_power_failing { 0s } else { @until_heartbeat() }
     (accepted, signal) = tasks.race(() => Net.accept(listener), () => signals.next(wait))
-    match accepted {
-      :ok(client) => @answer(client)
-      :timed_out | :canceled => {}
-      :closed | :malformed => fail error.other("the recorder's socket has stopped working")
+    if client_in(accepted) is some(client) { @answer(client) }
+
+    if signal is some(:term | :int | :hup) {
+      _ = @vouch(:stop, listener)
+      return
     }
 
-    if signal is some(:term | :int | :hup) { return @save_now(:stop) }
-    if signal is some(:pwr) or @until_heartbeat() == 0s { @save_now(:alive) }
+    if signal is some(:pwr) { is_power_failing = true }
+    if is_power_failing or @until_heartbeat() == 0s {
+      if @vouch(:alive, listener) { is_power_failing = false }
+    }
   }
 }
 

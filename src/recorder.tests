@@ -38,6 +38,12 @@ fn Recorder.tell(edit self, news: requests.News) -> Reply {
   @handle(Request { sent_at: kernel.uptime().elapsed, news })
 }
 
+// Does what `vouch` does when no client is waiting. recording.tests has the ones that wait.
+fn Recorder.save_now(edit self, event: Event) {
+  now = @check_in()
+  _ = @save(now, event)
+}
+
 // Lists how many milliseconds each status lasted, as the office would read them from the disk.
 fn statuses() -> Text {
   log = logs.read("log").history else panic("nothing was saved")

@@ -5,6 +5,7 @@ import server/scenarios {
 }
 import json
 import net
+import sim
 import tasks
 import ./entries { Duty, Entry }
 import ./history { History }
@@ -170,6 +171,39 @@ test "nor does a heartbeat that falls due while the change is waiting" {
     set_disk_fault(:ok)
     expect run_command("drive log").exit_code == 0
     expect story(1) == `0 start("first"), 1 duty(rest), 4 duty(driving)`
+  })
+}
+
+// Leaves three clients waiting behind a save that takes until the ninth second.
+fn hold_up_clients() {
+  set_disk_fault(:slow(8s))
+  _ = start_command("rest log")
+  wait(1s)
+  set_disk_fault(:ok)
+  for command in ["rest log", "rest log", "drive log"] {
+    _ = start_command(command)
+    wait(1s)
+  }
+}
+
+test "a warning that the power is failing brings its heartbeat after the clients that wait" {
+  with_truck(() => {
+    recorder = start_recorder()
+    hold_up_clients()
+    recorder.signal(:pwr)
+    wait(5s)
+    expect story(1).ends_with("3 duty(rest), 4 duty(driving), 9 alive")
+  })
+}
+
+test "a stop doesn't vouch for time that a waiting client could have spoken for" {
+  sim.set_max_delay(0ms)  // A signal that's delivered late would find every client answered.
+  with_truck(() => {
+    recorder = start_recorder()
+    hold_up_clients()
+    recorder.signal(:term)
+    expect recorder.wait_for_exit(5s) == 0
+    expect story(1) == `0 start("first"), 1 duty(rest), 2 duty(rest), 3 duty(rest)`
   })
 }
 
