@@ -3,6 +3,7 @@ import server/scenarios {
   CommandResult, HostProcess, main_host, move_clock, power_loss, read_file, read_file_bytes,
   run_command, set_disk_fault, start_command, wait,
 }
+import io
 import json
 import net
 import sim
@@ -85,6 +86,24 @@ test "a recorder that can't save stops" {
     recorder = start_recorder()
     set_disk_fault(each(:full, :error))
     expect recorder.wait_for_exit(11s) == 1
+  })
+}
+
+fn remove_socket() {
+  main_host().run_function(() => io.remove(requests.socket_in("log")) catch e { panic("{e}") })
+}
+
+test "a recorder whose socket is removed exits, so that it can be started again" {
+  with_truck(() => {
+    recorder = start_recorder()
+    _ = run_command("rest log")
+    remove_socket()
+    expect run_command("drive log").exit_code == 1
+    expect recorder.wait_for_exit(11s) == 1
+    expect story(1) == `0 start("first"), 1 duty(rest)`
+
+    _ = start_recorder()
+    expect run_command("drive log").stdout == "saved 2.2\n"
   })
 }
 
