@@ -1,7 +1,7 @@
 // These tests run the real recorder on a simulated machine.
 import server/scenarios {
   CommandResult, HostProcess, main_host, move_clock, power_loss, read_file, read_file_bytes,
-  run_command, set_disk_fault, start_command, wait,
+  run_command, set_disk_fault, start_command, wait, write_file,
 }
 import io
 import json
@@ -301,6 +301,7 @@ type Happening =
   | read_clock
   | slow_disk(Seconds)  // The syncs that begin before the next step take this long.
   | warn_of_power
+  | lose_socket(is_replaced: Bool)
 
 data Step { happening: Happening, then_wait: Seconds }
 
@@ -323,6 +324,10 @@ fn play(steps: [Step]) -> List<Change> {
       :read_clock => _ = start_command("clock log 2027-03-01T12:00:00Z")
       :slow_disk(seconds) => set_disk_fault(:slow(1s * seconds), optional: true)
       :warn_of_power => recorder.signal(:pwr)
+      :lose_socket(is_replaced) => {
+        remove_socket()
+        if is_replaced { write_file("log/recorder.sock", "") }
+      }
     }
 
     wait(1s * step.then_wait)
@@ -331,7 +336,8 @@ fn play(steps: [Step]) -> List<Change> {
 
   set_disk_fault(:ok)
   recorder.signal(:term)
-  expect recorder.wait_for_exit(60s) == 0
+  is_cut_off = steps.any(step => step.happening is :lose_socket(_))
+  expect recorder.wait_for_exit(60s) == if is_cut_off { 1 } else { 0 }
   changes
 }
 
