@@ -23,7 +23,7 @@
 - A recorder that's stopped while commands are waiting saves no stop entry, and those that it hasn't answered fail. The time from its last entry is unknown.
 - A clock reading that had to wait is moved on to its entry's time. It's widened by a tenth of the wait each way, and by two more seconds if the recorder was off for some of it.
 - A request that takes over 10 seconds to reach the recorder is refused, and the duty is forgotten.
-- A recorder that can't save an entry exits with 1.
+- A recorder that can't save an entry exits with 1. So does one whose socket has been removed or replaced, in place of saving its next heartbeat or its stop.
 - Whoever may write to `recorder.sock` in the log's folder may add entries, so the folder's permissions and the umask decide whom it trusts.
 - A clock reading needs a UTC offset, and has to lie in the years 1970 to 9999, accuracy included.
 - The time around a damaged or missing entry is unknown, up to the next duty. Up to 192 unreadable bytes at the end of a file are taken for a torn write, and get no warning.

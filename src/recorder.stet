@@ -7,6 +7,7 @@ import sockets
 import tasks
 import ./entries { Elapsed, Entry, Event }
 import ./kernel { Uptime }
+import ./listening { Listener }
 import ./logs
 import ./requests { Reply, Request }
 import ./timeline
@@ -135,25 +136,13 @@ fn Recorder.answer(edit self, client: net.Conn) {
   client.add("{json.encode(reply)}\n") catch _ {}  // A client needn't stay for its answer.
 }
 
-fn client_in(take accepted: Net.accept) -> net.Conn? {
-  match take accepted {
-    :ok(client) => client
-    :timed_out | :canceled => none
-    :closed | :malformed => fail error.other("the recorder's socket has stopped working")
-  }
-}
-
-// Returns a client that has already called. The sleep only ends the wait if there's none.
-fn waiting_client(listener: net.Conn) -> net.Conn? {
-  (accepted, _) = tasks.race(() => Net.accept(listener), () => tasks.sleep(1ms))
-  client_in(accepted)
-}
-
 // Saves an entry which says that the duty has held until now. A client that's waiting may say that
-// it hasn't, so that one is answered instead, and this returns false.
-fn Recorder.vouch(edit self, event: Event, listener: net.Conn) -> Bool {
+// it hasn't, so that one is answered instead, and this returns false. It fails if no client could
+// have got through to say so.
+fn Recorder.vouch(edit self, event: Event, listener: Listener) -> Bool {
   now = @check_in()
-  if waiting_client(listener) is some(client) {
+  listener.check_reachable()
+  if listener.waiting_client() is some(client) {
     @answer(client)
     return false
   }
@@ -166,12 +155,12 @@ fn Recorder.until_heartbeat(self) -> Duration {
   Duration.from_ms(max(@saved_at + heartbeat_ms - kernel.uptime().elapsed, 0))
 }
 
-fn Recorder.serve(edit self, listener: net.Conn, signals: sockets.SignalQueue) {
+fn Recorder.serve(edit self, listener: Listener, signals: sockets.SignalQueue) {
   var is_power_failing = false  // SIGPWR has come, and its heartbeat isn't saved yet.
   while not tasks.is_canceled() {
     wait = if is_power_failing { 0s } else { @until_heartbeat() }
-    (accepted, signal) = tasks.race(() => Net.accept(listener), () => signals.next(wait))
-    if client_in(accepted) is some(client) { @answer(client) }
+    (accepted, signal) = tasks.race(() => listener.accept(), () => signals.next(wait))
+    if listening.client_in(accepted) is some(client) { @answer(client) }
 
     if signal is some(:term | :int | :hup) {
       _ = @vouch(:stop, listener)
@@ -197,7 +186,7 @@ pub fn run(folder: Path) {
       fail error.other("another recorder is using {folder.display()}")
     }
 
-    listener = net.listen_at(requests.socket_in(folder))
+    listener = Listener(requests.socket_in(folder))
     var recorder = Recorder.start(folder, boot_id)
     recorder.serve(listener, signals)
   })

@@ -66,3 +66,17 @@ if [ -e /usr/share/zoneinfo/America/Chicago ]; then
   "$PROGRAM" report log --zone America/Chicago > out
   expect_line out '^2031-06-30 '
 fi
+
+# A recorder whose socket is replaced by another vouches for no more time.
+start_recorder 3
+"$PROGRAM" rest log > out
+cp log/000003.log before
+rm log/recorder.sock
+python3 -c 'import socket; socket.socket(socket.AF_UNIX).bind("log/recorder.sock")'
+kill -s PWR "$recorder"
+status=0
+wait "$recorder" || status=$?
+recorder=
+[ "$status" = 1 ]
+expect_line messages 'socket was removed'
+cmp before log/000003.log
