@@ -193,3 +193,12 @@ test "a run of missing startups is one warning" {
     expect shown.exit_code == 3 and shown.stderr == "dutylog: startups 4 to 6 are missing\n"
   })
 }
+
+test "a file that has lost all of its bytes is reported" {
+  with_night(() => {
+    write_file("log/000002.log", "")
+    shown = run_command("report log")
+    expect shown.exit_code == 3
+    expect shown.stderr == "dutylog: 000002.log has damaged or missing entries\n"
+  })
+}
