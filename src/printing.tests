@@ -148,3 +148,33 @@ test "the office is warned of an entry that's lost before another, and never of 
     }
   })
 }
+
+test "the office is warned of a lost startup, whether its file is missing or empty" (
+  steps: List<Step>,
+  are_files_left: Bool,
+) {
+  trip = Trip(steps)
+  with_log(trip, () => {
+    by_startup = trip.facts.group_by(fact => fact.entry.startup)
+    lost = by_startup.keys().filter(n => by_startup[n].all(fact => fact.loss is some(:removed)))
+    if are_files_left {
+      for startup in lost { write_file("log/{logs.file_name(startup)}", "") }
+    }
+
+    warnings = run_in_office("report").stderr
+    first_kept = by_startup.keys().first_where(n => not lost.has(n)) else panic("one survives")
+    for startup in lost {
+      // The oldest files may have been archived.
+      expect warns_of(warnings, startup) == (are_files_left or startup > first_kept)
+    }
+  })
+}
+
+fn warns_of(warnings: Str, startup: Int) -> Bool {
+  warnings.lines().any(line => match line.words().list() {
+    [_, "startup", only, ..] => only.to_int() == startup
+    [_, "startups", first, "to", last, ..] =>
+      (first.to_int() else 0) <= startup <= (last.to_int() else 0)
+    else => line == "dutylog: {logs.file_name(startup)} has damaged or missing entries"
+  })
+}
