@@ -26,7 +26,7 @@
 - A recorder that can't save an entry exits with 1. So does one whose socket has been removed or replaced, in place of saving its next heartbeat or its stop.
 - Whoever may write to `recorder.sock` in the log's folder may add entries, so the folder's permissions and the umask decide whom it trusts.
 - A clock reading needs a UTC offset, and has to lie in the years 1970 to 9999, accuracy included.
-- The time around a damaged or missing entry is unknown, up to the next duty. Up to 192 unreadable bytes at the end of a file are taken for a torn write, and get no warning.
+- The time around a damaged or missing entry is unknown, up to the next duty. Up to 192 unreadable bytes at the end of a file are taken for a torn write, and get no warning. An empty file gets one, unless it's the newest.
 - The oldest files may be archived with no warning. The newest has to stay, since it gives the next startup its number.
 - Time before the log begins and after it ends is unknown.
 - Driving with no earliest or no latest time counts toward the most of every day that it could fall on, and the report gives its total in a note.

@@ -59,7 +59,7 @@ fn Contents.add(edit self, entry: Entry) {
   if edit @history is some(log) { log.add(entry) } else { @history = History(entry) }
 }
 
-fn Contents.read_startup(edit self, folder: Path, startup: Serial) {
+fn Contents.read_startup(edit self, folder: Path, startup: Serial, is_newest: Bool) {
   var last_number = 0, skipped_bytes = 0, is_damaged = false
   io.open("{folder}/{file_name(startup)}").into_reader().each_line(line => {
     if entries.parse(line) is some(entry)
@@ -73,7 +73,9 @@ fn Contents.read_startup(edit self, folder: Path, startup: Serial) {
     }
   })
 
-  if is_damaged or skipped_bytes > max_torn_bytes { @flaws.push(:damaged(startup)) }
+  // An empty file is used again, so one that has a later one after it has lost what it held.
+  is_emptied = last_number == 0 and skipped_bytes == 0 and not is_newest
+  if is_damaged or is_emptied or skipped_bytes > max_torn_bytes { @flaws.push(:damaged(startup)) }
 }
 
 // Reads every entry that's whole. This takes no lock, so that it never holds the recorder up.
@@ -85,7 +87,7 @@ pub fn read(folder: Path) -> Contents uses files.read, Stdin {
       contents.flaws.push(:missing(startups[i - 1] + 1, startup - 1))
     }
 
-    contents.read_startup(folder, startup)
+    contents.read_startup(folder, startup, is_newest: i == startups.size - 1)
   }
 
   contents

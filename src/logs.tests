@@ -92,6 +92,12 @@ test "a missing startup is reported, unless it's older than all the others" {
   expect read("log").flaws == [:missing(3, 3)]
 }
 
+test "the newest file may be empty, since the power may fail before its first entry" {
+  save_startups(1)
+  Fs.files["log/000002.log"] = []
+  expect read("log").flaws.is_empty()
+}
+
 test "another startup's entries aren't believed" {
   save_startups(1)
   io.copy_file(first_file, "log/000002.log")
