@@ -14,9 +14,9 @@ Build it with `stet release -o out/dutylog`, and put out/ on the PATH.
     dutylog clock log 2027-03-01T19:00:00Z --accuracy 2s
     kill $!
 
-`record` keeps its log in the folder that it's given. Have the init system start it at boot, and again if it exits. It saves a heartbeat after ten quiet seconds, and at once on SIGPWR. SIGTERM stops it cleanly.
+`record` keeps its log in the folder that it's given. Have the init system start it at boot, and again if it exits. It saves a heartbeat after ten quiet seconds, and on SIGPWR as soon as no command is waiting. SIGTERM stops it cleanly.
 
-`drive`, `rest` and `clock` are for the dashboard and the GPS receiver to call. They reach the recorder by a socket in that folder, and print a line such as `saved 1.2` (startup 1, entry 2) once the entry is on the disk. If one fails, call it again, with a fresh time for `clock`. **Give the duty again after each start and each sleep,** since the time is unknown until you do. Repeating it every minute does no harm.
+`drive`, `rest` and `clock` are for the dashboard and the GPS receiver to call. They reach the recorder by a socket in that folder, and print a line such as `saved 1.2` (startup 1, entry 2) once the entry is on the disk. If one fails, call it again, with a fresh time for `clock`: the old duty may stand until you do. **Give the duty again after each start and each sleep,** since the time is unknown until you do. Repeating it every minute does no harm, but let one `drive` or `rest` end before you start the next, or they may be saved in either order.
 
 ## In the office
 
@@ -66,6 +66,7 @@ Those proofs begin once the files have been read, and end at the cells of the ta
 ## What's only tested or checked
 
 - Saved entries survive kills, power cuts and failing disks. That's tested on a simulated disk, and kills on a real one too.
+- A change of duty is saved with its command's time, and no heartbeat or stop vouches for time in which a command was waiting or the socket was gone. That's tested on generated calls, disk stalls and signals. The office's proofs take the entries' times as they find them.
 - Reading files in order, skipping damage and warning of it, where a day begins and which days are listed, writing dates, and putting each cell in its place are tested. Generated trips are saved to a simulated disk, and what the commands print is read back and compared with what really happened. They have power cuts, clean stops, inexact sleep, wrong readings, lost and damaged entries, and missing startups.
 - Choosing which readings to set aside is tested against comparing every pair. Every report and timeline also checks that the readings it uses can all be true, and would stop if they couldn't.
 - How narrow the bounds are is tested on examples that were worked out by hand.
