@@ -98,6 +98,12 @@ test "the newest file may be empty, since the power may fail before its first en
   expect read("log").flaws.is_empty()
 }
 
+test "an older one may hold just the torn start of its first entry" {
+  save_startups(2)
+  Fs.files[first_file].truncate(20)
+  expect labels().first() == "2.1" and read("log").flaws.is_empty()
+}
+
 test "another startup's entries aren't believed" {
   save_startups(1)
   io.copy_file(first_file, "log/000002.log")

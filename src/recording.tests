@@ -195,6 +195,7 @@ test "nor does a heartbeat that falls due while the change is waiting" {
 
 // Leaves three clients waiting behind a save that takes until the ninth second.
 fn hold_up_clients() {
+  sim.set_max_delay(0ms)  // A signal that's delivered late would find every client answered.
   set_disk_fault(:slow(8s))
   _ = start_command("rest log")
   wait(1s)
@@ -216,7 +217,6 @@ test "a warning that the power is failing brings its heartbeat after the clients
 }
 
 test "a stop doesn't vouch for time that a waiting client could have spoken for" {
-  sim.set_max_delay(0ms)  // A signal that's delivered late would find every client answered.
   with_truck(() => {
     recorder = start_recorder()
     hold_up_clients()

@@ -73,7 +73,7 @@ start_recorder 3
 cp log/000003.log before
 rm log/recorder.sock
 python3 -c 'import socket; socket.socket(socket.AF_UNIX).bind("log/recorder.sock")'
-kill -s PWR "$recorder"
+kill "$recorder"
 status=0
 wait "$recorder" || status=$?
 recorder=
