@@ -202,3 +202,43 @@ test "a file that has lost all of its bytes is reported" {
     expect shown.stderr == "dutylog: 000002.log has damaged or missing entries\n"
   })
 }
+
+fn exact_clock(text: Str) -> Event {
+  ms = (time.parse(text) else panic("not a time")).ms()
+  :clock(Reading { earliest: ms, latest: ms })
+}
+
+// The receiver is 1,024 weeks behind for the first boot of 2027-03-01, and right for the second.
+fn with_rollover(scene: fn()) {
+  scenarios.run(main.main, autostart: false, () => {
+    write_startup(1, [
+      (20s, :start("b1")),
+      (1m, exact_clock("2007-07-16T06:00:00Z")),
+      (1m, :duty(:driving)),
+      (541m, :duty(:rest)),
+    ])
+    write_startup(2, [
+      (20s, :start("b2")),
+      (1m, exact_clock("2027-03-01T18:00:00Z")),
+      (1m, :duty(:rest)),
+      (61m, :stop),
+    ])
+    scene()
+  })
+}
+
+test "the office is warned when a boot's driving is dated years before the next boot" {
+  with_rollover(() => {
+    expect run_command("report log --from 2027-03-01 --to 2027-03-01 --drift 0") == CommandResult {
+      exit_code: 3,
+      stdout: """
+        day         driving  rest     unknown
+        2027-03-01  0:00:00  1:00:00  23:00:00
+
+        Unknown time isn't rest, and may hold more driving.
+
+        """,
+      stderr: "dutylog: clock readings 1.2 and 2.2 are over 366 days apart, so one may be wrong\n",
+    }
+  })
+}
