@@ -108,6 +108,16 @@ test "each row of a printed timeline is true" (steps: List<Step>) {
   })
 }
 
+// Checks a row of the report, and returns the driving that was really recorded on its day.
+fn expect_true_day(trip: Trip, row: [Text]) -> Int {
+  start = time_in("{row[0]} 00:00:00 IST") else panic("not a day")
+  driving = trip.recorded(:driving, start, start + day_ms)
+  rest = trip.recorded(:rest, start, start + day_ms)
+  expect allows(row[1], driving) and allows(row[2], rest)
+  expect allows(row[3], day_ms - driving - rest)
+  driving
+}
+
 test "each day of a printed report is true, and no driving goes unmentioned" (steps: List<Step>) {
   trip = Trip(steps)
   with_log(trip, () => {
@@ -115,17 +125,49 @@ test "each day of a printed report is true, and no driving goes unmentioned" (st
     if trip.misleads(set_aside(shown)) { return }
 
     var unlisted = trip.recorded(:driving, 0, Int.max_value())
-    for row in rows_of(shown) {
-      start = time_in("{row[0]} 00:00:00 IST") else panic("not a day")
-      driving = trip.recorded(:driving, start, start + day_ms)
-      rest = trip.recorded(:rest, start, start + day_ms)
-      expect allows(row[1], driving) and allows(row[2], rest)
-      expect allows(row[3], day_ms - driving - rest)
-      unlisted -= driving
-    }
+    for row in rows_of(shown) { unlisted -= expect_true_day(trip, row) }
 
     note = shown.stdout.cut_text("may fall on other days: ").1 else "0:00:00"
     expect 0 <= unlisted <= hours_in(note.words().last() else "")
+  })
+}
+
+type Years = Int where 2 <= it <= 19
+type Receiver = right | behind(Years) | ahead(Years)
+
+fn Receiver.reading(self) -> Step {
+  match self {
+    :right => :read_clock(500, 500)
+    :behind(years) => :misread_clock(-years * 365 * day_ms)
+    :ahead(years) => :misread_clock(years * 365 * day_ms)
+  }
+}
+
+// Boots and drives, and then takes these steps, with this receiver giving all of the readings.
+fn Receiver.shift(self, steps: [Step]) -> List<Step> {
+  opening: List<Step> = [:lose_power(5, 0), @reading(), :change(:driving), :go_on(30)]
+  opening + steps.map(step => {
+    if step is :read_clock(_, _) | :misread_clock(_) { @reading() } else { step }
+  })
+}
+
+fn date_in_office(ms: Int) -> time.Date { time.date(Moment.from_ms(ms) + 330m) }
+
+test "if a receiver is years out and was ever right, each day is true or the office is warned" (
+  shifts: [(Receiver, List<Step>); 3],
+) {
+  trip = Trip(shifts.flat_map(((receiver, steps)) => receiver.shift(steps)))
+  readings = trip.survivors().filter(fact => fact.entry.event is :clock(_))
+  if readings.all(fact => fact.is_wrong_reading()) { return }  // Nothing in the log can show it.
+
+  with_log(trip, () => {
+    (first, last) = (trip.facts[0].at, trip.facts[trip.facts.size - 1].at)
+    shown = run_in_office("report --from {date_in_office(first)} --to {date_in_office(last)}")
+    if shown.stderr.contains("clock reading") {
+      expect shown.exit_code == 3
+    } else {
+      for row in rows_of(shown) { _ = expect_true_day(trip, row) }
+    }
   })
 }
 
