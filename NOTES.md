@@ -1,7 +1,7 @@
 # Notes
 
 ## Open questions about the spec
-- **Should a reading that nothing contradicts always be believed?** It is. A power cut may last any time, so if the first boot's readings are all years early, or the last boot's all years late, there's no warning, and the report lists every day between. The alternative is a range of dates that the office allows.
+None.
 
 ## Rules that must always hold
 1. An entry that the recorder said it saved is still there after a power cut.
@@ -19,6 +19,7 @@
 - Elapsed time is taken to be right to 100 parts in a million, unless the office gives another figure.
 - The kernel's count of sleep is taken to be right to two seconds in all, however often the computer slept, between two entries that survive or between a boot and the first of them. That's allowed for wherever the recorder was off or entries are lost. If the clock that times sleep is dead, the kernel may not count it at all, and then the recorder can't see it.
 - The vote: of two readings that can't both be true, the one that contradicts more readings is set aside, and in a tie both are. The office is warned, and the log keeps them all. So a receiver that stays wrong for longer than it was right wins, unless the trusted days rule it out.
+- Two readings in use, with none in use between them, get a warning if the second's earliest time is over 366 days after the first's latest. Both stay in use. A truck that really stood for that long gets the warning too.
 - A reading that lies wholly outside the trusted days is set aside before the vote, and its entry counts as a heartbeat. One that lies inside them even for a millisecond is kept whole. The dates themselves place no entry.
 - Readings outside the trusted days get one warning in all, with their number and the first and last of their entries. They're counted over the whole log, whichever days `report` lists.
 - A duty doesn't carry over a power cut. The time after a start is unknown until the duty is given again, since the driver may have set off while the recorder was down.

@@ -42,7 +42,7 @@ Build it with `stet release -o out/dutylog`, and put out/ on the PATH.
 | `--from 2027-03-01`, `--to 2027-03-31` | The days that `report` lists. |
 | `--drift 500` | How far the truck's elapsed time may be off, in parts per million. It's 100 by default, and 0 in the tables above. Raise it if a time daemon corrects the clock by changing its speed. |
 
-The exit code is 0 for success, 1 for a failure and 2 for a wrong command line. It's 3 if the table was printed with warnings, of damaged entries or of clock readings that contradict each other.
+The exit code is 0 for success, 1 for a failure and 2 for a wrong command line. It's 3 if the table was printed with warnings: of damaged entries, of clock readings that contradict each other, or of two neighboring readings in use that are over 366 days apart.
 
 Half a year of log is about 115 MB, and takes half a second and 85 MB of memory to report on.
 

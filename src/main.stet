@@ -6,11 +6,12 @@ import system
 import time
 import unix
 import zone { Zone }
-import ./entries
+import ./entries { Entry }
 import ./logs
 import ./recorder
 import ./requests { News }
 import ./timeline { Drift, Stretch, Timeline }
+import ./trust
 import ./views
 
 // The computer's own date is never read, so a wrong one can't matter.
@@ -32,7 +33,7 @@ claim never uses files except [
 // A quartz crystal usually keeps within this many parts per million.
 const usual_drift = 100
 
-// The output is complete, but some of the log couldn't be used for it.
+// The output is complete, but some of the log couldn't be used for it, or is in doubt.
 const exit_with_warnings: u8 = 3
 
 // Records a driver's duty, and works out when each stretch of it really happened.
@@ -102,7 +103,12 @@ fn warn_of(flaw: logs.Flaw) {
   }
 }
 
-// Prints a view of the log, and warns of whatever had to be left out. Returns the exit code.
+fn warn_of_leap(first: Entry, second: Entry) {
+  (a, b, days) = (first.label(), second.label(), trust.max_days_apart)
+  Log.line("dutylog: clock readings {a} and {b} are over {days} days apart, so one may be wrong")
+}
+
+// Prints a view of the log, and warns of whatever is left out or in doubt. Returns the exit code.
 fn show(log: cli.File, drift: Drift, view: fn([Stretch]) -> Text) -> u8 {
   contents = logs.read(log.path())
   history = contents.history else fail error.other("there are no entries in {log}")
@@ -113,8 +119,11 @@ fn show(log: cli.File, drift: Drift, view: fn([Stretch]) -> Text) -> u8 {
     Log.line("dutylog: clock reading {entry.label()} is set aside, since another contradicts it")
   }
 
+  for (first, second) in placed.leaps { warn_of_leap(first, second) }
+
   io.with_stdout(add => add(view(placed.stretches)))
-  if contents.flaws.is_empty() and placed.set_aside.is_empty() { 0 } else { exit_with_warnings }
+  is_sound = contents.flaws.is_empty() and placed.set_aside.is_empty() and placed.leaps.is_empty()
+  if is_sound { 0 } else { exit_with_warnings }
 }
 
 fn run(command: Command) -> u8 {

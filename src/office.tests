@@ -242,3 +242,31 @@ test "the office is warned when a boot's driving is dated years before the next 
     }
   })
 }
+
+test "readings are too far apart by a millisecond over 366 days, between their nearest times" {
+  scenarios.run(main.main, autostart: false, () => {
+    (second, exit_code) = each(("2028-03-01T06:00:02Z", 0), ("2028-03-01T06:00:02.001Z", 3))
+    write_startup(1, [(0s, :start("a")), (1m, clock("2027-03-01T06:00:00Z"))])
+    write_startup(2, [(0s, :start("b")), (1m, clock(second))])
+    expect run_command("{each("timeline", "report")} log").exit_code == exit_code
+  })
+}
+
+test "each leap between readings in use is warned of, and an outvoted one doesn't bridge it" {
+  scenarios.run(main.main, autostart: false, () => {
+    write_startup(1, [
+      (0s, :start("a")),
+      (1h, clock("2027-03-01T06:00:00Z")),
+      (2h, clock("2027-03-01T07:00:00Z")),
+      (3h, clock("2027-12-01T00:00:00Z")),
+    ])
+    write_startup(2, [(0s, :start("b")), (1m, clock("2028-09-01T00:00:00Z"))])
+    write_startup(3, [(0s, :start("c")), (1m, clock("2029-06-01T00:00:00Z"))])
+    write_startup(4, [(0s, :start("d")), (1m, clock("2049-01-01T00:00:00Z"))])
+    expect run_command("timeline log").stderr.lines() == [
+      "dutylog: clock reading 1.4 is set aside, since another contradicts it",
+      "dutylog: clock readings 1.3 and 2.2 are over 366 days apart, so one may be wrong",
+      "dutylog: clock readings 3.2 and 4.2 are over 366 days apart, so one may be wrong",
+    ]
+  })
+}

@@ -3,6 +3,7 @@ import ./disputes
 import ./entries { Duty, Elapsed, Entry }
 import ./history { History, Leg, Status }
 import ./placement { Length, Window }
+import ./trust
 import ./truth { Period, World }
 
 // How far the elapsed time may be off, in parts per million.
@@ -50,7 +51,8 @@ spec fn run_between(stretches: [Stretch], first: Entry, last: Entry) -> Bool {
 
 pub data Timeline {
   stretches: List<Stretch>,
-  set_aside: List<Entry>,  // the clock readings that others contradict
+  set_aside: List<Entry>,       // the clock readings that others contradict
+  leaps: List<(Entry, Entry)>,  // neighbors among the readings in use that are over a year apart
 }
 
 // Returns how much time really passed while the computer counted this many milliseconds.
@@ -211,5 +213,6 @@ pub fn Timeline.new(log: History, drift: Drift) -> Timeline {
   windows = placement.place(known, gaps)
   if windows.any(window => window.is_empty()) { panic("the readings that stand all agree") }
 
-  Timeline { stretches: join(log.legs, marks, windows, gaps), set_aside }
+  leaps = trust.leaps(known).map(((first, second)) => (marks[first], marks[second]))
+  Timeline { stretches: join(log.legs, marks, windows, gaps), set_aside, leaps }
 }

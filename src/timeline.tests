@@ -110,5 +110,5 @@ test "a reading from years ago is set aside, and moves nothing" {
 
   trip.facts[3].entry.event = :clock(Reading { earliest: 1000, latest: 2000 })
   expect Timeline(trip.history(), trips.drift)
-    == Timeline { stretches: expected, set_aside: [trip.facts[3].entry] }
+    == Timeline { stretches: expected, set_aside: [trip.facts[3].entry], leaps: [] }
 }

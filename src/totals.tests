@@ -54,7 +54,7 @@ test "time off is unknown, and so is time outside the log" {
 
 test "each day of a simulated trip has its true totals within those shown" (steps: List<Step>) {
   trip = Trip(steps)
-  Timeline { stretches, set_aside } = Timeline(trip.history(), trips.drift)
+  Timeline { stretches, set_aside, .. } = Timeline(trip.history(), trips.drift)
   if trip.misleads(set_aside.map(entry => entry.label())) { return }
 
   length = 24h.ms()
