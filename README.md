@@ -40,9 +40,12 @@ Build it with `stet release -o out/dutylog`, and put out/ on the PATH.
 |-|-|
 | `--zone America/Chicago` | The time zone, which is otherwise UTC. |
 | `--from 2027-03-01`, `--to 2027-03-31` | The days that `report` lists. |
+| `--trust-from 2027-01-01`, `--trust-to 2027-12-31` | The first and last day on which a clock reading is believable, in that zone. Either may be given alone. A reading that lies wholly outside them is set aside, before the others vote. |
 | `--drift 500` | How far the truck's elapsed time may be off, in parts per million. It's 100 by default, and 0 in the tables above. Raise it if a time daemon corrects the clock by changing its speed. |
 
-The exit code is 0 for success, 1 for a failure and 2 for a wrong command line. It's 3 if the table was printed with warnings: of damaged entries, of clock readings that contradict each other, or of two neighboring readings in use that are over 366 days apart.
+The exit code is 0 for success, 1 for a failure and 2 for a wrong command line. It's 3 if the table was printed with warnings: of damaged entries, of clock readings that lie outside the trusted days or contradict each other, or of two neighboring readings in use that are over 366 days apart.
+
+That last warning usually means that the receiver was years out, so that some driving is listed under the wrong days. Run the command again with `--trust-from` or `--trust-to`. **A wrong reading that passes these checks and the vote is still believed,** as when the receiver is only months out for the first boot, or years out for the whole log and no trusted days are given.
 
 Half a year of log is about 115 MB, and takes half a second and 85 MB of memory to report on.
 

@@ -3,6 +3,8 @@
 import io
 import ./entries { Elapsed, Entry, Event, Serial }
 import ./history { History }
+import ./placement { Window }
+import ./trust
 
 // Only one entry is ever unsynced, and no line that the recorder writes is longer than this.
 const max_torn_bytes = 192
@@ -52,11 +54,34 @@ pub fn Writer.save(edit self, elapsed: Elapsed, event: Event) -> Entry {
 
 pub type Flaw = damaged(startup: Int) | missing(first: Int, last: Int)
 
-// `history` is none if there are no entries.
-pub data Contents { history: History? = none, flaws: List<Flaw> = [] }
+// The clock readings that lay wholly outside the trusted days.
+pub data Distrusted { count: Int, first: Entry, last: Entry }
 
+pub type Contents {
+  pub readonly trusted: Window,
+  pub readonly history: History? = none,  // none if there are no entries
+  pub readonly flaws: List<Flaw> = [],
+  pub readonly distrusted: Distrusted? = none,
+}
+  // A reading outside the trusted days never gets as far as the vote or the timeline.
+  claim if @history is some(log) {
+    every entry in log.entries { not trust.lies_outside(entry, @trusted) }
+  }
+
+// A distrusted reading still shows that the recorder was on, so it's added as a heartbeat.
 fn Contents.add(edit self, entry: Entry) {
-  if edit @history is some(log) { log.add(entry) } else { @history = History(entry) }
+  claim @history is some(log)
+    and log.last()
+      == if trust.lies_outside(entry, @trusted) { Entry { ..entry, event: :alive } } else { entry }
+
+  var kept = entry
+  if trust.is_distrusted(entry, @trusted) {
+    kept.event = :alive
+    so_far = @distrusted else Distrusted { count: 0, first: entry, last: entry }
+    @distrusted = Distrusted { ..so_far, count: so_far.count + 1, last: entry }
+  }
+
+  if edit @history is some(log) { log.add(kept) } else { @history = History(kept) }
 }
 
 fn Contents.read_startup(edit self, folder: Path, startup: Serial, is_newest: Bool) {
@@ -79,8 +104,10 @@ fn Contents.read_startup(edit self, folder: Path, startup: Serial, is_newest: Bo
 }
 
 // Reads every entry that's whole. This takes no lock, so that it never holds the recorder up.
-pub fn read(folder: Path) -> Contents uses files.read, Stdin {
-  var contents = Contents {}
+pub fn read(folder: Path, trusted: Window = Window {}) -> Contents uses files.read, Stdin {
+  claim if succeeds { result.trusted == trusted }
+
+  var contents = Contents { trusted }
   startups = startups_in(folder)
   for i, startup in startups {
     if i > 0 and startups[i - 1] != startup - 1 {

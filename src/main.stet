@@ -8,6 +8,7 @@ import unix
 import zone { Zone }
 import ./entries { Entry }
 import ./logs
+import ./placement { Window }
 import ./recorder
 import ./requests { News }
 import ./timeline { Drift, Stretch, Timeline }
@@ -43,33 +44,35 @@ type Command =
   | rest(log: cli.File)  // tell it that the driver is resting
   | clock(log: cli.File, time: time.Timestamp, ClockOptions)  // tell it the true time
   // list each stretch with its times
-  | timeline(log: cli.File, TimelineOptions)
-  | report(log: cli.File, ReportOptions)  // add up each day's driving
+  | timeline(log: cli.File, OfficeOptions)
+  | report(log: cli.File, ReportOptions, OfficeOptions)  // add up each day's driving
 
 data ClockOptions {
   accuracy: Accuracy = 1s,  // how far off TIME may be, either way
 }
 
-data TimelineOptions {
-  zone: Text = "UTC",          // the time zone to show, such as Europe/Berlin
+data OfficeOptions {
+  zone: Text = "UTC",          // the time zone of the times and days, such as Europe/Berlin
   drift: Drift = usual_drift,  // how far elapsed time may be off, in parts per million
-}
+  trust_from: time.Date?,      // the first day on which a clock reading is believable
+  trust_to: time.Date?,        // the last day on which a clock reading is believable
+} where are_in_order(trust_from, trust_to), "--trust-from is after --trust-to"
 
 data ReportOptions {
-  from: time.Date?,            // the first day to list
-  to: time.Date?,              // the last day to list
-  zone: Text = "UTC",          // the time zone of the days, such as Europe/Berlin
-  drift: Drift = usual_drift,  // how far elapsed time may be off, in parts per million
-}
-  where not (from is some(first) and to is some(last) and first.is_after(last)),
-    "--from is after --to"
+  from: time.Date?,  // the first day to list
+  to: time.Date?,    // the last day to list
+} where are_in_order(from, to), "--from is after --to"
 
 type Accuracy = Duration where it >= 0s, "can't be negative"
 
 Command is cli.Cli
 ClockOptions is cli.Cli { accuracy as "--accuracy DURATION" }
-TimelineOptions is cli.Cli { zone as "--zone NAME", drift as "--drift PPM" }
-ReportOptions is cli.Cli { zone as "--zone NAME", drift as "--drift PPM" }
+OfficeOptions is cli.Cli { zone as "--zone NAME", drift as "--drift PPM" }
+ReportOptions is cli.Cli
+
+fn are_in_order(from: time.Date?, to: time.Date?) -> Bool {
+  not (from is some(first) and to is some(last) and first.is_after(last))
+}
 
 fn tell(log: cli.File, news: News) { Console.print("saved {requests.tell(log.path(), news)}") }
 
@@ -94,6 +97,13 @@ fn zone_named(name: Str) -> Zone {
     else fail cli.invalid("dutylog", "there's no time zone named {name}")
 }
 
+fn OfficeOptions.trusted_days(self, home: Zone) -> Window {
+  Window {
+    earliest: @trust_from.map(date => views.day_of(date, home).start),
+    latest: @trust_to.map(date => views.day_of(date, home).end - 1),
+  }
+}
+
 fn warn_of(flaw: logs.Flaw) {
   match flaw {
     :damaged(startup) =>
@@ -103,26 +113,42 @@ fn warn_of(flaw: logs.Flaw) {
   }
 }
 
+fn warn_of_distrust(readings: logs.Distrusted) {
+  (count, first, last) = (readings.count, readings.first.label(), readings.last.label())
+  if count == 1 {
+    Log.line("dutylog: 1 clock reading outside the trusted days is set aside: {first}")
+  } else {
+    Log.line(
+      "dutylog: {count} clock readings outside the trusted days are set aside: {first} to {last}"
+    )
+  }
+}
+
 fn warn_of_leap(first: Entry, second: Entry) {
   (a, b, days) = (first.label(), second.label(), trust.max_days_apart)
   Log.line("dutylog: clock readings {a} and {b} are over {days} days apart, so one may be wrong")
 }
 
 // Prints a view of the log, and warns of whatever is left out or in doubt. Returns the exit code.
-fn show(log: cli.File, drift: Drift, view: fn([Stretch]) -> Text) -> u8 {
-  contents = logs.read(log.path())
+fn show(log: cli.File, options: OfficeOptions, view: fn([Stretch], Zone) -> Text) -> u8 {
+  home = zone_named(options.zone)
+  contents = logs.read(log.path(), options.trusted_days(home))
   history = contents.history else fail error.other("there are no entries in {log}")
-  placed = Timeline(history, drift)
+  placed = Timeline(history, options.drift)
 
   for flaw in contents.flaws { warn_of(flaw) }
+  if contents.distrusted is some(readings) { warn_of_distrust(readings) }
   for entry in placed.set_aside {
     Log.line("dutylog: clock reading {entry.label()} is set aside, since another contradicts it")
   }
 
   for (first, second) in placed.leaps { warn_of_leap(first, second) }
 
-  io.with_stdout(add => add(view(placed.stretches)))
-  is_sound = contents.flaws.is_empty() and placed.set_aside.is_empty() and placed.leaps.is_empty()
+  io.with_stdout(add => add(view(placed.stretches, home)))
+  is_sound = contents.flaws.is_empty()
+    and contents.distrusted is none
+    and placed.set_aside.is_empty()
+    and placed.leaps.is_empty()
   if is_sound { 0 } else { exit_with_warnings }
 }
 
@@ -136,14 +162,9 @@ fn run(command: Command) -> u8 {
         else fail cli.invalid("dutylog", requests.Refusal.out_of_range.message)
       tell(log, :clock(reading))
     }
-    :timeline(log, options) => {
-      home = zone_named(options.zone)
-      return show(log, options.drift, stretches => views.timeline_table(stretches, home))
-    }
-    :report(log, ReportOptions { from, to, zone: name, drift }) => {
-      home = zone_named(name)
-      return show(log, drift, stretches => views.daily_table(stretches, home, from, to))
-    }
+    :timeline(log, options) => return show(log, options, views.timeline_table)
+    :report(log, ReportOptions { from, to }, options) =>
+      return show(log, options, (stretches, home) => views.daily_table(stretches, home, from, to))
   }
 
   0

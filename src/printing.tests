@@ -5,6 +5,7 @@ import server/scenarios { CommandResult, run_command, write_file }
 import ./logs
 import ./main
 import ./trips { Step, Trip }
+import ./zones
 
 with scenarios
 
@@ -12,14 +13,6 @@ const day_ms = 24h.ms()
 
 // The office keeps Indian time, so that the zone can't be ignored.
 const offset = "+05:30"
-
-// Makes a TZif file that has one offset, named IST, and no changes.
-fn zone_file() -> List<u8> {
-  var file = copy "TZif".bytes
-  file.grow_by(32, 0)
-  for number in [1, 4, 19_800] { file.put_be32(u32(number)) }
-  file + [0, 0, 'I', 'S', 'T', 0]
-}
 
 // Saves what's left of the trip's log. A damaged line has one byte too many.
 fn save(trip: Trip) {
@@ -37,7 +30,7 @@ fn save(trip: Trip) {
 
 fn with_log(trip: Trip, scene: fn()) {
   scenarios.run(main.main, autostart: false, () => {
-    write_file("/usr/share/zoneinfo/Asia/Kolkata", zone_file())
+    write_file("/usr/share/zoneinfo/Asia/Kolkata", zones.fixed("IST", 330m))
     save(trip)
     scene()
   })
@@ -81,31 +74,31 @@ fn allows(cell: Str, ms: Int) -> Bool {
   }
 }
 
+fn expect_true_timeline(trip: Trip, shown: CommandResult) {
+  rows = rows_of(shown)
+  labels = trip.survivors().map(fact => fact.entry.label())
+  listed = rows.map(row => row[0])
+  expect listed == labels.filter(label => listed.has(label))
+  if labels.size > 1 {
+    expect listed.first() == labels.first() and listed.last() == labels.last()
+  }
+
+  for i, row in rows {
+    start = trip.time_of(row[0])
+    end = trip.time_of((rows.get(i + 1) else row)[0])
+    expect trip.recorded(:driving, start, end) == if row[3] == "driving" { end - start } else { 0 }
+    expect trip.recorded(:rest, start, end) == if row[3] == "rest" { end - start } else { 0 }
+    expect row[3] is "driving" | "rest" or row[3].starts_with("unknown (")
+    if trip.misleads(set_aside(shown)) { continue }
+
+    expect (time_in(row[1]) else start) <= start <= (time_in(row[2]) else start)
+    if i + 1 < rows.size { expect allows(row[4], end - start) }
+  }
+}
+
 test "each row of a printed timeline is true" (steps: List<Step>) {
   trip = Trip(steps)
-  with_log(trip, () => {
-    shown = run_in_office("timeline")
-    rows = rows_of(shown)
-    labels = trip.survivors().map(fact => fact.entry.label())
-    listed = rows.map(row => row[0])
-    expect listed == labels.filter(label => listed.has(label))
-    if labels.size > 1 {
-      expect listed.first() == labels.first() and listed.last() == labels.last()
-    }
-
-    for i, row in rows {
-      start = trip.time_of(row[0])
-      end = trip.time_of((rows.get(i + 1) else row)[0])
-      expect trip.recorded(:driving, start, end)
-        == if row[3] == "driving" { end - start } else { 0 }
-      expect trip.recorded(:rest, start, end) == if row[3] == "rest" { end - start } else { 0 }
-      expect row[3] is "driving" | "rest" or row[3].starts_with("unknown (")
-      if trip.misleads(set_aside(shown)) { continue }
-
-      expect (time_in(row[1]) else start) <= start <= (time_in(row[2]) else start)
-      if i + 1 < rows.size { expect allows(row[4], end - start) }
-    }
-  })
+  with_log(trip, () => expect_true_timeline(trip, run_in_office("timeline")))
 }
 
 // Checks a row of the report, and returns the driving that was really recorded on its day.
@@ -167,6 +160,53 @@ test "if a receiver is years out and was ever right, each day is true or the off
       expect shown.exit_code == 3
     } else {
       for row in rows_of(shown) { _ = expect_true_day(trip, row) }
+    }
+  })
+}
+
+// A day, counted from the one on which the trips begin.
+type NearbyDay = Int where -1 <= it <= 3
+
+test "a reading outside the trusted days has no more say than a heartbeat" (
+  steps: List<Step>,
+  from: NearbyDay?,
+  to: NearbyDay?,
+) {
+  if from is some(first) and to is some(last) and first > last { return }  // That's refused.
+
+  midnight = time_in("2027-01-15 00:00:00 IST") else panic("not a day")
+  start = from.map(day => midnight + day * day_ms)
+  end = to.map(day => midnight + (day + 1) * day_ms)
+  var options = ""
+  if start is some(ms) { options.add(" --trust-from {date_in_office(ms)}") }
+  if end is some(ms) { options.add(" --trust-to {date_in_office(ms - 1)}") }
+
+  trip = Trip(steps)
+  var without = copy trip, outside = List<Text>()
+  for edit fact in without.facts {
+    :clock(reading) = fact.entry.event else continue
+    if reading.latest < (start else 0) or reading.earliest >= (end else Int.max_value()) {
+      fact.entry.event = :alive
+      if fact.loss is none { outside.push(fact.entry.label()) }
+    }
+  }
+
+  with_log(trip, () => {
+    shown = run_in_office("timeline{options}")
+    expect_true_timeline(without, shown)
+
+    save(without)
+    expected = run_in_office("timeline")
+    expect shown.stdout == expected.stdout
+    expect shown.exit_code == if outside.is_empty() { expected.exit_code } else { 3 }
+    expect shown.stderr.lines().filter(line => not line.contains("trusted days"))
+      == expected.stderr.lines()
+
+    warnings = shown.stderr.lines().filter(line => line.contains("trusted days"))
+    expect warnings.size == min(outside.size, 1)
+    for warning in warnings {
+      expect warning.starts_with("dutylog: {outside.size} clock reading")
+      expect warning.contains(": {outside[0]}") and warning.ends_with(outside[outside.size - 1])
     }
   })
 }

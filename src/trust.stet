@@ -1,9 +1,26 @@
 // Doubts clock readings for their dates. A power cut may last any time, so a receiver can be years
 // out and contradict nothing. All numbers are in milliseconds.
+import ./entries { Entry }
 import ./placement { Window }
 
 // Readings that are further apart than this get a warning.
 pub const max_days_apart = 366
+
+// Whether the entry is a clock reading that has no moment in common with the trusted days.
+pub spec fn lies_outside(entry: Entry, trusted: Window) -> Bool {
+  entry.event is :clock(reading)
+    and every moment: Int { not (reading.allows(moment) and trusted.allows(moment)) }
+}
+
+pub fn is_distrusted(entry: Entry, trusted: Window) -> Bool {
+  claim result == lies_outside(entry, trusted)
+
+  :clock(reading) = entry.event else return false
+  first = max(reading.earliest, trusted.earliest else reading.earliest)
+  last = min(reading.latest, trusted.latest else reading.latest)
+  prove if first <= last { reading.allows(first) and trusted.allows(first) }
+  first > last
+}
 
 // Whether these positions hold readings over 366 days apart, with no reading between them.
 spec fn is_leap(known: [Window], first: Int, second: Int) -> Bool {

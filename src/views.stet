@@ -109,7 +109,7 @@ fn dates_to_list(stretches: [Stretch], home: Zone, from: Date?, to: Date?) -> Li
 }
 
 // A day isn't 24 hours long when the clocks change.
-fn day_of(date: Date, home: Zone) -> Day {
+pub fn day_of(date: Date, home: Zone) -> Day {
   start = home.start_of_day(date)
   end = if date.plus_days(1) is some(next) { home.start_of_day(next) } else { start + 24h }
   Day { start: start.ms(), end: end.ms() }
