@@ -41,7 +41,10 @@ Build it with `stet release -o out/dutylog`, and put out/ on the PATH.
 | `--zone America/Chicago` | The time zone, which is otherwise UTC. |
 | `--from 2027-03-01`, `--to 2027-03-31` | The days that `report` lists. |
 | `--trust-from 2027-01-01`, `--trust-to 2027-12-31` | The first and last day on which a clock reading is believable, in that zone. Either may be given alone. A reading that lies wholly outside them is set aside, before the others vote. |
+| `--lapse 5m` | How long a duty counts unless it's repeated. Without it, nothing lapses. |
 | `--drift 500` | How far the truck's elapsed time may be off, in parts per million. It's 100 by default, and 0 in the tables above. Raise it if a time daemon corrects the clock by changing its speed. |
+
+Use `--lapse` if your dashboards repeat the duty, and make it a few times as long as they wait between repeats. Otherwise a dashboard that dies during a rest leaves the next shift shown as rest. With it, the time is `unknown (duty not repeated)` until the duty is given again, and there's no warning. **Up to that long after a dashboard dies is still credited.** Don't use it with dashboards that only report changes, since most of their driving and rest would become unknown.
 
 The exit code is 0 for success, 1 for a failure and 2 for a wrong command line. It's 3 if the table was printed with warnings: of damaged entries, of clock readings that lie outside the trusted days or contradict each other, or of two neighboring readings in use that are over 366 days apart.
 

@@ -1,11 +1,12 @@
 // Works out what the driver was doing between entries. Only their order matters here, and no clock.
-import ./entries { Duty, Entry }
-import ./truth { Period, World, could_boot, could_pass, precedes, was_on }
+import ./entries { Duty, Elapsed, Entry }
+import ./truth { Period, World, could_boot, could_pass, lasts_until, precedes, was_on }
 
 pub table Status | title: Str {
   driving        | "driving"
   rest           | "rest"
   undeclared     | "unknown (no duty given)"
+  lapsed         | "unknown (duty not repeated)"
   off            | "unknown (recorder off)"
   lost           | "unknown (entries lost)"
 }
@@ -45,7 +46,9 @@ pub spec fn spent(world: World, first: Entry, legs: [Leg], duty: Duty, period: P
 pub type History {
   pub readonly first: Entry,
   pub readonly legs: List<Leg> = [],
-  duty: Duty?,                                   // what the driver was doing at the last entry
+  pub readonly lapse: Duration?,                 // how long a duty counts unless it's repeated
+  duty: Duty?,                                   // the last one given, even if it has lapsed
+  given_at: Elapsed,                             // when a duty was last given
   boot_id: Text?,                                // none if the last startup's first entry is lost
   pub readonly entries: ProofOnly<List<Entry>>,  // all that were added, heartbeats too
 }
@@ -82,22 +85,24 @@ pub type History {
   }
 
   // Leaving heartbeats out moves no driving or rest, and adds none.
-  claim @duty == truth.duty_at_end(@entries)
+  claim @duty == truth.duty_at_end(@entries) and @given_at == truth.given_at(@entries)
   claim every world: World, duty: Duty, period: Period {
-    spent(world, @first, @legs, duty, period) == world.recorded(@entries, duty, period)
+    spent(world, @first, @legs, duty, period) == world.recorded(@entries, @lapse, duty, period)
   }
 
 // Returns the entry that's reached after this many legs.
 pub spec fn History.mark(self, count: Int) -> Entry { @legs.get(count - 1)?.end else @first }
 
-pub fn History.new(first: Entry) -> History {
+pub fn History.new(first: Entry, lapse: Duration? = none) -> History {
   // No duty is assumed until one is given.
   claim result.last() == first and (if result.duty is some(duty) { first.event == :duty(duty) })
-  claim result.entries == [first]
+  claim result.entries == [first] and result.lapse == lapse
 
   History {
     first,
+    lapse,
     duty: duty_after(first, none),
+    given_at: if first.event is :duty(_) { first.elapsed } else { 0 },
     boot_id: boot_id_of(first),
     entries: proof_only([first]),
   }
@@ -145,6 +150,12 @@ pub fn status_of(duty: Duty?) -> Status {
   }
 }
 
+// Returns the status of the time up to the next entry, if the recorder was on for all of it.
+fn History.status_until(self, next: Entry) -> Status {
+  has_lapsed = @lapse is some(limit) and next.elapsed - @given_at > limit.ms()
+  if @duty is not none and has_lapsed { :lapsed } else { status_of(@duty) }
+}
+
 fn History.boot_before(self, next: Entry) -> Boot {
   if next.startup != @last().startup {
     (some(last_id), some(next_id)) = (@boot_id, boot_id_of(next)) else return :unsure
@@ -158,12 +169,16 @@ fn History.boot_before(self, next: Entry) -> Boot {
 // Adds the next entry of the log.
 pub fn History.add(edit self, entry: Entry) {
   claim @legs.last() is some(leg) and leg.end == entry and @last() == entry
-  claim @entries == old @entries + [entry]
+  claim @entries == old @entries + [entry] and @lapse == old @lapse
 
-  // Time counts as driving or rest only if the recorder was on and had been told that duty.
+  // Time counts as driving or rest only if the recorder was on and had been told that duty, and
+  // recently enough. Only time that would otherwise have counted is shown as lapsed.
+  spec stayed_on = was_on(old @last(), entry)
+  spec is_recent = lasts_until(old @given_at, entry, old @lapse)
   claim @legs.last() is some(leg)
-    and (leg.status is :rest) == (was_on(old @last(), entry) and old @duty is some(:rest))
-    and (leg.status is :driving) == (was_on(old @last(), entry) and old @duty is some(:driving))
+    and (leg.status is :rest) == (stayed_on and is_recent and old @duty is some(:rest))
+    and (leg.status is :driving) == (stayed_on and is_recent and old @duty is some(:driving))
+    and (leg.status is :lapsed) == (stayed_on and not is_recent and old @duty is not none)
 
   // A duty lasts until another is given, but doesn't outlast an interruption.
   claim if entry.event is :duty(given) {
@@ -180,9 +195,11 @@ pub fn History.add(edit self, entry: Entry) {
   claim every i in 0..old @legs.size { @legs[i].status == (old @legs)[i].status }
 
   interrupted = interruption(@last(), entry)
-  leg = Leg { status: interrupted else status_of(@duty), boot: @boot_before(entry), end: entry }
+  status = interrupted else @status_until(entry)
+  leg = Leg { status, boot: @boot_before(entry), end: entry }
   if entry.startup != @last().startup { @boot_id = boot_id_of(entry) }
   @duty = duty_after(entry, if interrupted is none { @duty } else { none })
+  if entry.event is :duty(_) { @given_at = entry.elapsed }
 
   if interrupted is none and @legs.last() is some(last) and last.runs_into(leg) { _ = @legs.pop() }
   @legs.push(leg)

@@ -59,6 +59,7 @@ pub data Distrusted { count: Int, first: Entry, last: Entry }
 
 pub type Contents {
   pub readonly trusted: Window,
+  pub readonly lapse: Duration?,
   pub readonly history: History? = none,  // none if there are no entries
   pub readonly flaws: List<Flaw> = [],
   pub readonly distrusted: Distrusted? = none,
@@ -67,6 +68,8 @@ pub type Contents {
   claim if @history is some(log) {
     every entry in log.entries { not trust.lies_outside(entry, @trusted) }
   }
+
+  claim if @history is some(log) { log.lapse == @lapse }
 
 // A distrusted reading still shows that the recorder was on, so it's added as a heartbeat.
 fn Contents.add(edit self, entry: Entry) {
@@ -81,7 +84,7 @@ fn Contents.add(edit self, entry: Entry) {
     @distrusted = Distrusted { ..so_far, count: so_far.count + 1, last: entry }
   }
 
-  if edit @history is some(log) { log.add(kept) } else { @history = History(kept) }
+  if edit @history is some(log) { log.add(kept) } else { @history = History(kept, @lapse) }
 }
 
 fn Contents.read_startup(edit self, folder: Path, startup: Serial, is_newest: Bool) {
@@ -104,10 +107,11 @@ fn Contents.read_startup(edit self, folder: Path, startup: Serial, is_newest: Bo
 }
 
 // Reads every entry that's whole. This takes no lock, so that it never holds the recorder up.
-pub fn read(folder: Path, trusted: Window = Window {}) -> Contents uses files.read, Stdin {
-  claim if succeeds { result.trusted == trusted }
+pub fn read(folder: Path, trusted: Window = Window {}, lapse: Duration? = none) -> Contents
+    uses files.read, Stdin {
+  claim if succeeds { result.trusted == trusted and result.lapse == lapse }
 
-  var contents = Contents { trusted }
+  var contents = Contents { trusted, lapse }
   startups = startups_in(folder)
   for i, startup in startups {
     if i > 0 and startups[i - 1] != startup - 1 {

@@ -56,6 +56,7 @@ data OfficeOptions {
   drift: Drift = usual_drift,  // how far elapsed time may be off, in parts per million
   trust_from: time.Date?,      // the first day on which a clock reading is believable
   trust_to: time.Date?,        // the last day on which a clock reading is believable
+  lapse: Lapse?,               // how long a duty counts unless it's repeated
 } where are_in_order(trust_from, trust_to), "--trust-from is after --trust-to"
 
 data ReportOptions {
@@ -64,10 +65,15 @@ data ReportOptions {
 } where are_in_order(from, to), "--from is after --to"
 
 type Accuracy = Duration where it >= 0s, "can't be negative"
+type Lapse = Duration where it > 0s, "has to be more than zero"
 
 Command is cli.Cli
 ClockOptions is cli.Cli { accuracy as "--accuracy DURATION" }
-OfficeOptions is cli.Cli { zone as "--zone NAME", drift as "--drift PPM" }
+
+OfficeOptions is cli.Cli {
+  zone as "--zone NAME", drift as "--drift PPM", lapse as "--lapse DURATION"
+}
+
 ReportOptions is cli.Cli
 
 fn are_in_order(from: time.Date?, to: time.Date?) -> Bool {
@@ -132,7 +138,7 @@ fn warn_of_leap(first: Entry, second: Entry) {
 // Prints a view of the log, and warns of whatever is left out or in doubt. Returns the exit code.
 fn show(log: cli.File, options: OfficeOptions, view: fn([Stretch], Zone) -> Text) -> u8 {
   home = zone_named(options.zone)
-  contents = logs.read(log.path(), options.trusted_days(home))
+  contents = logs.read(log.path(), options.trusted_days(home), options.lapse)
   history = contents.history else fail error.other("there are no entries in {log}")
   placed = Timeline(history, options.drift)
 

@@ -36,7 +36,24 @@ fn with_log(trip: Trip, scene: fn()) {
   })
 }
 
-fn run_in_office(command: Str) -> CommandResult { run_command("{command} log --zone Asia/Kolkata") }
+fn run_in_office(command: Str, lapse: Duration? = none) -> CommandResult {
+  option = if lapse is some(limit) { " --lapse {limit}" } else { "" }
+  run_command("{command} log --zone Asia/Kolkata{option}")
+}
+
+// The steps of a trip take whole minutes too, so some of them end just as the duty lapses.
+type LapseMinutes = Int where 1 <= it <= 900
+
+// Generated steps seldom give a duty and then let time pass, so this drives through half the waits.
+fn with_duties(steps: [Step]) -> List<Step> {
+  steps.flat_map(step => {
+    if step is :go_on(minutes) and minutes % 2 == 0 {
+      [:change(:driving), step, step]
+    } else {
+      [step]
+    }
+  })
+}
 
 fn set_aside(shown: CommandResult) -> List<Text> {
   shown.stderr.lines().filter_map(line => {
@@ -50,6 +67,13 @@ fn rows_of(shown: CommandResult) -> List<List<Text>> {
   printed.lines()[1..].map(line => {
     line.split_text("  ").filter(cell => not cell.is_blank()).map(cell => "{cell.trim()}")
   })
+}
+
+// Returns the entry and the status of each row that neither has a duty nor has lost one to a lapse.
+fn rows_with_no_duty(shown: CommandResult) -> List<(Text, Text)> {
+  rows_of(shown)
+    .filter(row => row[3] is not "driving" | "rest" | "unknown (duty not repeated)")
+    .map(row => (row[0], row[3]))
 }
 
 // Reads a time such as "2027-03-01 20:59:59 IST".
@@ -101,6 +125,19 @@ test "each row of a printed timeline is true" (steps: List<Step>) {
   with_log(trip, () => expect_true_timeline(trip, run_in_office("timeline")))
 }
 
+test "so is each row when duties lapse, with the same warnings and other unknown time" (
+  steps: List<Step>,
+  minutes: LapseMinutes,
+) {
+  trip = Trip(with_duties(steps), 1m * minutes)
+  with_log(trip, () => {
+    (shown, usual) = (run_in_office("timeline", trip.lapse), run_in_office("timeline"))
+    expect_true_timeline(trip, shown)
+    expect shown.stderr == usual.stderr and shown.exit_code == usual.exit_code
+    expect rows_with_no_duty(shown) == rows_with_no_duty(usual)
+  })
+}
+
 // Checks a row of the report, and returns the driving that was really recorded on its day.
 fn expect_true_day(trip: Trip, row: [Text]) -> Int {
   start = time_in("{row[0]} 00:00:00 IST") else panic("not a day")
@@ -111,10 +148,9 @@ fn expect_true_day(trip: Trip, row: [Text]) -> Int {
   driving
 }
 
-test "each day of a printed report is true, and no driving goes unmentioned" (steps: List<Step>) {
-  trip = Trip(steps)
+fn expect_true_report(trip: Trip) {
   with_log(trip, () => {
-    shown = run_in_office("report")
+    shown = run_in_office("report", trip.lapse)
     if trip.misleads(set_aside(shown)) { return }
 
     var unlisted = trip.recorded(:driving, 0, Int.max_value())
@@ -123,6 +159,14 @@ test "each day of a printed report is true, and no driving goes unmentioned" (st
     note = shown.stdout.cut_text("may fall on other days: ").1 else "0:00:00"
     expect 0 <= unlisted <= hours_in(note.words().last() else "")
   })
+}
+
+test "each day of a printed report is true, and no driving goes unmentioned" (steps: List<Step>) {
+  expect_true_report(Trip(steps))
+}
+
+test "so is each day when duties lapse" (steps: List<Step>, minutes: LapseMinutes) {
+  expect_true_report(Trip(with_duties(steps), 1m * minutes))
 }
 
 type Years = Int where 2 <= it <= 19

@@ -170,9 +170,11 @@ pub fn Timeline.new(log: History, drift: Drift) -> Timeline {
   // The stretches cover the whole log in its order, whatever any clock said.
   claim run_between(result.stretches, log.first, log.last())
 
-  // Any moment is shown as driving or rest just if the recorder was on, and had been told so.
+  // Any moment is shown as driving or rest just if the recorder was on, had been told so, and the
+  // duty hadn't lapsed.
   claim every world: World, duty: Duty, period: Period {
-    spent(world, result.stretches, duty, period) == world.recorded(log.entries, duty, period)
+    spent(world, result.stretches, duty, period)
+      == world.recorded(log.entries, log.lapse, duty, period)
   }
 
   marks = log.marks()

@@ -89,12 +89,14 @@ pub fn Day.totals(self, stretches: [Stretch]) -> Totals {
 }
 
 // Real time only runs forward, so no moment is counted twice.
-proof fn nothing_counts_twice(world: World, log: [Entry], period: Period) {
+proof fn nothing_counts_twice(world: World, log: [Entry], lapse: Duration?, period: Period) {
   require world.explains(log) and log.size > 0
-  claim world.recorded(log, :driving, period) + world.recorded(log, :rest, period)
+  claim world.recorded(log, lapse, :driving, period) + world.recorded(log, lapse, :rest, period)
     <= world.overlap(log[0], log[log.size - 1], period)
 
-  if log.size > 1 { nothing_counts_twice(world, log[..log.size - 1], period) }
+  if log.size > 1 {
+    nothing_counts_twice(world, log[..log.size - 1], lapse, period)
+  }
 }
 
 // From a log's entries to a day's totals: what was really recorded lies within what's worked out.
@@ -102,12 +104,14 @@ pub proof fn totals_are_true(world: World, log: History, drift: Drift, day: Day)
   require world.drift == drift
   claim if Timeline(log, drift) returns placed and placed.is_about(world, log) {
     shown = day.totals(placed.stretches)
-    driven = world.recorded(log.entries, :driving, day.period())
-    rested = world.recorded(log.entries, :rest, day.period())
+    driven = world.recorded(log.entries, log.lapse, :driving, day.period())
+    rested = world.recorded(log.entries, log.lapse, :rest, day.period())
     shown.driving.allows(driven)
       and shown.rest.allows(rested)
       and shown.unknown.allows(day.end - day.start - driven - rested)
   }
 
-  if world.explains(log.entries) { nothing_counts_twice(world, log.entries, day.period()) }
+  if world.explains(log.entries) {
+    nothing_counts_twice(world, log.entries, log.lapse, day.period())
+  }
 }

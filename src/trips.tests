@@ -39,6 +39,7 @@ pub fn Fact.is_wrong_reading(self) -> Bool {
 
 pub type Trip {
   pub facts: List<Fact> = [],
+  pub readonly lapse: Duration?,  // what the office gives as --lapse
   now: Int = 1_800_000_000_000,
   boot: Int = 1,
   clock_error: Int = drift,
@@ -122,8 +123,8 @@ fn Trip.apply(edit self, step: Step) {
   }
 }
 
-pub fn Trip.new(steps: [Step]) -> Trip {
-  var trip = Trip {}
+pub fn Trip.new(steps: [Step], lapse: Duration? = none) -> Trip {
+  var trip = Trip { lapse }
   trip.start()
   for step in steps { trip.apply(step) }
   trip
@@ -133,7 +134,7 @@ pub fn Trip.survivors(self) -> List<Fact> { @facts.filter(fact => fact.loss is n
 
 pub fn Trip.history(self) -> History {
   facts = @survivors()
-  var log = History(facts[0].entry)
+  var log = History(facts[0].entry, @lapse)
   for fact in facts[1..] { log.add(fact.entry) }
   log
 }
@@ -149,18 +150,19 @@ pub fn Trip.misleads(self, set_aside: [Text]) -> Bool {
 
 // Returns how much of the time between two moments the surviving entries show to be this duty.
 pub fn Trip.recorded(self, duty: Duty, from: Int, to: Int) -> Int {
-  var total = 0, is_known = false
+  var total = 0, is_known = false, given_at = 0
   for i, fact in @facts {
     if fact.loss is not none {
       is_known = false
       continue
     }
 
-    if is_known and fact.duty == duty {
+    silence = Duration.from_ms(fact.entry.elapsed - given_at)
+    if is_known and fact.duty == duty and silence <= (@lapse else silence) {
       total += fact.at.clamp(from, to) - @facts[i - 1].at.clamp(from, to)
     }
 
-    if fact.entry.event is :duty(_) { is_known = true }
+    if fact.entry.event is :duty(_) { (is_known, given_at) = (true, fact.entry.elapsed) }
   }
 
   total

@@ -84,10 +84,29 @@ pub spec fn duty_at_end(log: [Entry]) -> Duty? {
   if earlier.last() is some(before) and was_on(before, last) { duty_at_end(earlier) } else { none }
 }
 
-// How much of the period the recorder was on for, and had been told this duty.
-pub spec fn World.recorded(self, log: [Entry], duty: Duty, period: Period) -> Int {
+// The elapsed time of the entry that last gave a duty, or 0 if none did.
+pub spec fn given_at(log: [Entry]) -> Int {
+  last = log.last() else return 0
+  if last.event is :duty(_) { last.elapsed } else { given_at(log[..log.size - 1]) }
+}
+
+// Whether a duty that was given at this elapsed time still counts up to the entry.
+pub spec fn lasts_until(given: Int, entry: Entry, lapse: Duration?) -> Bool {
+  if lapse is some(limit) { (entry.elapsed - given) * 1000 <= limit.micros() } else { true }
+}
+
+// How much of the period the recorder was on for, and had been told this duty recently enough.
+pub spec fn World.recorded(
+  self,
+  log: [Entry],
+  lapse: Duration?,
+  duty: Duty,
+  period: Period,
+) -> Int {
   if log.size < 2 { return 0 }
   (earlier, before, last) = (log[..log.size - 1], log[log.size - 2], log[log.size - 1])
-  counts = was_on(before, last) and duty_at_end(earlier) == duty
-  @recorded(earlier, duty, period) + if counts { @overlap(before, last, period) } else { 0 }
+  counts = was_on(before, last)
+    and duty_at_end(earlier) == duty
+    and lasts_until(given_at(earlier), last, lapse)
+  @recorded(earlier, lapse, duty, period) + if counts { @overlap(before, last, period) } else { 0 }
 }
