@@ -32,12 +32,18 @@ def write_startup(day):
             file.write(f"{zlib.crc32(body.encode()):08x} {body}\n")
 
 
+def run_report(*options):
+    command = [os.environ["PROGRAM"], "report", "log", *options]
+    report = subprocess.run(command, capture_output=True, text=True)
+    assert report.returncode == 3, report.stderr[:1000]
+    return report
+
+
 os.mkdir("log")
 for day in range(DAYS):
     write_startup(day)
 
-report = subprocess.run([os.environ["PROGRAM"], "report", "log"], capture_output=True, text=True)
-assert report.returncode == 3, report.stderr[:1000]
+report = run_report()
 
 warnings = report.stderr.splitlines()
 assert len(warnings) == 22 * 60, len(warnings)
@@ -55,3 +61,16 @@ rows = report.stdout.splitlines()[1:-2]
 assert len(rows) == DAYS, len(rows)
 for day, row in enumerate(rows):
     assert row == f"{(FIRST_DAY + datetime.timedelta(day)).date()}  {totals[day]}", row
+
+# Ruling the wrong year out gives the same days as the vote did, with just one warning.
+trusted = run_report("--trust-from", "2027-01-01")
+assert trusted.stdout == report.stdout
+assert trusted.stderr == (
+    "dutylog: 1320 clock readings outside the trusted days are set aside: 101.7 to 101.7921\n"
+), trusted.stderr[:1000]
+
+# No duty is ever repeated, so each counts for just an hour.
+rows = run_report("--lapse", "1h").stdout.splitlines()[1:-2]
+assert len(rows) == DAYS, len(rows)
+for row in rows[:WRONG_DAY - 1] + rows[WRONG_DAY + 2:]:
+    assert row.endswith("  0:59:59 to 1:00:01  0:59:59 to 1:00:01  21:59:59 to 22:00:01"), row
