@@ -16,7 +16,7 @@ Build it with `stet release -o out/dutylog`, and put out/ on the PATH.
 
 `record` keeps its log in the folder that it's given. Have the init system start it at boot, and again if it exits. It saves a heartbeat after ten quiet seconds, and on SIGPWR as soon as no command is waiting. SIGTERM stops it cleanly.
 
-`drive`, `rest` and `clock` are for the dashboard and the GPS receiver to call. They reach the recorder by a socket in that folder, and print a line such as `saved 1.2` (startup 1, entry 2) once the entry is on the disk. If one fails, call it again, with a fresh time for `clock`: the old duty may stand until you do. **Give the duty again after each start and each sleep,** since the time is unknown until you do. Repeating it every minute does no harm, but let one `drive` or `rest` end before you start the next, or they may be saved in either order.
+`drive`, `rest` and `clock` are for the dashboard and the GPS receiver to call. They reach the recorder by a socket in that folder, and print a line such as `saved 1.2` (startup 1, entry 2) once the entry is on the disk. If one fails, call it again, with a fresh time for `clock`: the old duty may stand until you do. **Give the duty again after each start and each sleep,** since the time is unknown until you do. Repeating it every minute lets the office use `--lapse`, but let one `drive` or `rest` end before you start the next, or they may be saved in either order.
 
 ## In the office
 
@@ -60,11 +60,14 @@ On the truck:
 - A check saves an absence if it finds half a second of sleep, or that the last check was over 20 seconds ago. It finds sleep by comparing a clock that counts it with one that doesn't. No other entry vouches for time after the last check. That the recorder only notes a check when it makes one is only tested.
 - A clock reading is rounded outward to milliseconds. If it was true when it was sent, it's true once it has been moved on to its entry's time. Deciding whether it waited through a sleep is only tested.
 
-In the office, from the entries that were read, whichever others were lost:
+In the office, from the entries that were read, whichever others were lost, and with any options:
+- A reading is taken for a heartbeat exactly when it has no moment in the trusted days. So neither the vote nor any time that's shown can depend on what it said. The proofs below take it as that heartbeat.
 - The stretches cover the log in its recorded order, and each ends as the next begins.
-- Time counts as driving or rest exactly when that duty was given, and the log shows no restart, sleep, lost entry or step back in elapsed time since.
+- Time counts as driving or rest exactly when that duty was given, and the log shows no restart, sleep, lost entry or step back in elapsed time since. With `--lapse`, the entry that ends that time also has to be within the lapse of the one that last gave the duty.
+- With `--lapse`, once a duty hasn't been given for that long, plus the drift, no more real time is credited to it until it's given again.
 - Each stretch really began, ended and lasted within its bounds.
 - Each day's recorded driving, recorded rest and unknown time lie within its totals, and the driving that has no earliest or no latest time lies within the note's total.
+- Given the readings in use, the search for neighbors over 366 days apart finds all of them and no others. Passing it those readings, and printing its warnings, is only tested.
 - A time or an amount is rounded outward to whole seconds, and an amount is written as the right hours, minutes and seconds.
 
 Those proofs begin once the files have been read, and end at the cells of the tables. They say that the bounds are true, but not that they're narrow, nor that a run finishes. Only two steps are proved to be as narrow as they can be, to a millisecond: allowing for drift, and placing entries between readings.
@@ -74,14 +77,15 @@ Those proofs begin once the files have been read, and end at the cells of the ta
 - Saved entries survive kills, power cuts and failing disks. That's tested on a simulated disk, and kills on a real one too.
 - A change of duty is saved with its command's time, and no heartbeat or stop vouches for time in which a command was waiting or the socket was gone. That's tested on generated calls, disk stalls and signals. The office's proofs take the entries' times as they find them.
 - Reading files in order, skipping damage and warning of it, where a day begins and which days are listed, writing dates, and putting each cell in its place are tested. Generated trips are saved to a simulated disk, and what the commands print is read back and compared with what really happened. They have power cuts, clean stops, inexact sleep, wrong readings, lost and damaged entries, and missing startups.
-- Choosing which readings to set aside is tested against comparing every pair. Every report and timeline also checks that the readings it uses can all be true, and would stop if they couldn't.
+- Turning `--trust-from` and `--trust-to` into times, counting the readings outside them, and passing the options on are tested. Generated trips are printed with trusted days and with lapses. Others have a receiver that's years out for some boots and right for others, and each day has to be true unless the office is warned.
+- Choosing which readings to outvote is tested against comparing every pair. Every report and timeline also checks that the readings it uses can all be true, and would stop if they couldn't.
 - How narrow the bounds are is tested on examples that were worked out by hand.
 - The socket and signals are tested on a simulated kernel and a real one. Sleep is only tested on a simulated one.
 
 ## What's taken for granted
 
 src/truth.stet says what the proofs assume of time, and a test checks that the generated trips meet it.
-- A reading that isn't outvoted is as accurate as it says, counting the time that its command takes to start.
+- A reading that isn't set aside is as accurate as it says, counting the time that its command takes to start.
 - Elapsed time is within `--drift` of real time, and within two more seconds where the recorder was off or entries are lost. Time is counted in whole milliseconds, so a bound can be out by a fraction of one for each boot.
 - The kernel counts sleep in the time since boot. A sleep that it measures as under half a second is taken for waking time.
 - Each boot has its own ID, and the disk honors a sync. The checksums catch damage, but not forgery.
