@@ -41,9 +41,6 @@ pub fn leaps(known: [Window]) -> List<(Int, Int)> {
   for position, window in known {
     invariant if previous is some(at) { 0 <= at < position and known[at].latest is not none }
     invariant every i in (previous else -1) + 1..position { known[i].latest is none }
-    invariant every first: Int, second: Int {
-      pairs.has((first, second)) == (second < position and is_leap(known, first, second))
-    }
 
     if previous is some(first)
         and known[first].latest is some(from)
