@@ -228,10 +228,11 @@ test "a reading outside the trusted days has no more say than a heartbeat" (
   trip = Trip(steps)
   var without = copy trip, outside = List<Text>()
   for edit fact in without.facts {
+    if fact.loss is not none { continue }  // A damaged line's size can decide a warning.
     :clock(reading) = fact.entry.event else continue
     if reading.latest < (start else 0) or reading.earliest >= (end else Int.max_value()) {
       fact.entry.event = :alive
-      if fact.loss is none { outside.push(fact.entry.label()) }
+      outside.push(fact.entry.label())
     }
   }
 
