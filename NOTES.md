@@ -12,6 +12,8 @@ None.
 6. A day's recorded driving and rest are never less than the least shown, nor more than the most.
 7. With `--lapse`, no time is credited as driving or rest that lies more than DURATION of elapsed time after the duty was last given.
 8. A reading wholly outside the trusted days has no say in any time shown, or in which other readings stand.
+9. If the readings in use are true, a shift's `over`, `within` and `within so far` are true, however the unknown time was really spent.
+10. Every stretch of driving or unknown time belongs to exactly one shift.
 
 ## Other rules
 - A log is one driver's, on one computer.
@@ -21,7 +23,7 @@ None.
 - The vote: of two readings that can't both be true, the one that contradicts more readings is set aside, and in a tie both are. The office is warned, and the log keeps them all. So a receiver that stays wrong for longer than it was right wins, unless the trusted days rule it out.
 - Two readings in use, with none in use between them, get a warning if the second's earliest time is over 366 days after the first's latest. Both stay in use. A truck that really stood for that long gets the warning too.
 - A reading that lies wholly outside the trusted days is set aside before the vote, and its entry counts as a heartbeat. One that lies inside them even for a millisecond is kept whole. The dates themselves place no entry.
-- Readings outside the trusted days get one warning in all, with their number and the first and last of their entries. They're counted over the whole log, whichever days `report` lists.
+- Readings outside the trusted days get one warning in all, with their number and the first and last of their entries. They're counted over the whole log, whichever days `report` or `shifts` lists.
 - A duty doesn't carry over a power cut. The time after a start is unknown until the duty is given again, since the driver may have set off while the recorder was down.
 - With `--lapse`, the time between two neighboring entries counts as driving or rest only if the later one's elapsed time is at most DURATION after that of the entry that last gave the duty. Drift plays no part. Otherwise all of that time is `unknown (duty not repeated)`, with no warning, unless it's already unknown for another reason.
 - A duty that's given again counts from then on, and not backward. Heartbeats and clock readings don't renew it.
@@ -41,3 +43,7 @@ None.
 - Time before the log begins and after it ends is unknown.
 - Driving with no earliest or no latest time counts toward the most of every day that it could fall on, and the report gives its total in a note.
 - Ranges are rounded outward to whole seconds. A day's range adds up each stretch's own, so it can be wider than it has to be.
+- A stretch that lasted no time still counts in a shift. It interrupts a rest, and can be the first or last driving of a span. So a log that opens with a start and then a long rest has a shift before that rest, however short.
+- Shifts are judged, and chosen by `--from` and `--to`, before any rounding. A shift whose latest end is exactly midnight reaches the day that begins then. A limit or a pause is taken exactly, even if it has a fraction of a millisecond.
+- The time after the log's last entry is in no shift, and `within so far` says nothing of it.
+- A limit or a pause of zero or less is a wrong command line. So is a `--break` that's longer than `--long-rest`, even if one of them is the default, and that error names both. Of several faults, the error names the first.
