@@ -46,6 +46,8 @@ type Command =
   // list each stretch with its times
   | timeline(log: cli.File, OfficeOptions)
   | report(log: cli.File, ReportOptions, OfficeOptions)  // add up each day's driving
+  // list the shifts between long rests
+  | shifts(log: cli.File, ShiftOptions, ReportOptions, OfficeOptions)
 
 data ClockOptions {
   accuracy: Accuracy = 1s,  // how far off TIME may be, either way
@@ -56,7 +58,7 @@ data OfficeOptions {
   drift: Drift = usual_drift,  // how far elapsed time may be off, in parts per million
   trust_from: time.Date?,      // the first day on which a clock reading is believable
   trust_to: time.Date?,        // the last day on which a clock reading is believable
-  lapse: Lapse?,               // how long a duty counts unless it's repeated
+  lapse: Limit?,               // how long a duty counts unless it's repeated
 } where are_in_order(trust_from, trust_to), "--trust-from is after --trust-to"
 
 data ReportOptions {
@@ -64,8 +66,12 @@ data ReportOptions {
   to: time.Date?,    // the last day to list
 } where are_in_order(from, to), "--from is after --to"
 
+data ShiftOptions {
+  long_rest: Limit = 10h,  // the rest that ends a shift
+}
+
 type Accuracy = Duration where it >= 0s, "can't be negative"
-type Lapse = Duration where it > 0s, "has to be more than zero"
+type Limit = Duration where it > 0s, "has to be more than zero"
 
 Command is cli.Cli
 ClockOptions is cli.Cli { accuracy as "--accuracy DURATION" }
@@ -75,6 +81,7 @@ OfficeOptions is cli.Cli {
 }
 
 ReportOptions is cli.Cli
+ShiftOptions is cli.Cli { long_rest as "--long-rest DURATION" }
 
 fn are_in_order(from: time.Date?, to: time.Date?) -> Bool {
   not (from is some(first) and to is some(last) and first.is_after(last))
@@ -171,6 +178,13 @@ fn run(command: Command) -> u8 {
     :timeline(log, options) => return show(log, options, views.timeline_table)
     :report(log, ReportOptions { from, to }, options) =>
       return show(log, options, (stretches, home) => views.daily_table(stretches, home, from, to))
+    :shifts(log, limits, ReportOptions { from, to }, options) => return show(
+      log,
+      options,
+      (stretches, home) => {
+        views.shift_table(stretches, home, from, to, limits.long_rest)
+      },
+    )
   }
 
   0

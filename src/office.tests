@@ -447,3 +447,74 @@ test "a lapse is exact, whatever the drift, and a late repeat doesn't count back
     expect shown.contains("rest") != has_lapsed
   })
 }
+
+// The second shift has twelve hours of driving over midnight, and the third is at every limit.
+fn with_three_days(scene: fn()) {
+  scenarios.run(main.main, autostart: false, () => {
+    write_startup(1, [
+      (20s, :start("b1")),
+      (20s, clock("2027-03-01T08:00:00Z", 0s)),
+      (20s, :duty(:rest)),
+      (20s + 10h, :duty(:driving)),
+      (20s + 16h, :duty(:rest)),
+      (20s + 16.5h, :duty(:driving)),
+      (20s + 22.5h, :duty(:rest)),
+      (20s + 32.5h, :duty(:driving)),
+      (20s + 40.5h, :duty(:rest)),
+      (20s + 43.5h, :duty(:driving)),
+      (20s + 46.5h, :duty(:rest)),
+      (20s + 56.5h, :duty(:driving)),
+      (20s + 58.5h, :alive),
+    ])
+    scene()
+  })
+}
+
+// Returns the first entry of each shift that's listed.
+fn listed_shifts(options: Str) -> Text {
+  shown = run_command("shifts log {options}")
+  shown.stdout.cut_text("\n\n").0.lines()[1..].map(line => line.cut(' ').0).join(" ")
+}
+
+test "a rest ends a shift only if it surely lasted as long as --long-rest" {
+  with_three_days(() => {
+    expect listed_shifts("--drift 0") == "1.1 1.4 1.8 1.12"
+    expect listed_shifts("--drift 1") == "1.1"
+    expect listed_shifts("--drift 0 --long-rest 10h1us") == "1.1"
+    expect listed_shifts("--drift 0 --long-rest 3h") == "1.1 1.4 1.8 1.10 1.12"
+  })
+}
+
+test "a shift is listed if it may reach the days asked for, to the millisecond" {
+  scenarios.run(main.main, autostart: false, () => {
+    write_file("/usr/share/zoneinfo/America/Chicago", zones.fixed("CST", -6h))
+    (began, days, listed) = each(
+      ("2027-03-01T22:59:58.999-06:00", "--from 2027-03-02", ""),
+      ("2027-03-01T22:59:59-06:00", "--from 2027-03-02", "1.1"),
+      ("2027-03-02T00:00:00.999-06:00", "--to 2027-03-01", "1.1"),
+      ("2027-03-02T00:00:01-06:00", "--to 2027-03-01", ""),
+    )
+    write_startup(1, [(0s, :start("a")), (0s, clock(began)), (1h, :alive)])
+    expect listed_shifts("--drift 0 --zone America/Chicago {days}") == listed
+  })
+}
+
+test "a missing bound leaves no shift out, but the other bound still can" {
+  scenarios.run(main.main, autostart: false, () => {
+    write_startup(1, [(0s, :start("a"))])
+    write_startup(2, [(0s, :start("b")), (0s, :duty(:rest)), (11h, clock("2027-03-01T12:00:00Z"))])
+    write_startup(3, [(0s, :start("c"))])
+    expect listed_shifts("--to 2020-01-01") == "1.1"
+    expect listed_shifts("--from 2030-01-01") == "2.3"
+  })
+}
+
+test "a shift's totals add up each stretch's own range" {
+  with_night(() => {
+    expect run_command("shifts log --drift 0").stdout
+      .lines()[1]
+      .starts_with(
+        "1.1    2027-03-01 17:59:59 UTC  2027-03-02 03:00:01 UTC  4:29:00  0:03:00 to 3:01:04"
+      )
+  })
+}

@@ -7,6 +7,8 @@ pub data Window { earliest: Int? = none, latest: Int? = none }
 pub data Length { shortest: Int, longest: Int? }
   where 0 <= shortest and (longest else shortest) >= shortest
 
+pub const no_time = Length { shortest: 0, longest: 0 }
+
 pub spec fn Window.allows(self, moment: Int) -> Bool {
   (@earliest else moment) <= moment <= (@latest else moment)
 }

@@ -3,9 +3,12 @@ import time { Date }
 import unicode
 import zone { Zone }
 import ./placement { Length, Window }
+import ./shifts
 import ./timeline { Stretch }
 import ./totals { Amount, Day }
 import ./truth { World }
+
+const unknown_note = "\nUnknown time isn't rest, and may hold more driving.\n"
 
 spec fn rounds_down_to(ms: Int, seconds: Int) -> Bool { 0 <= ms - seconds * 1000 < 1000 }
 spec fn rounds_up_to(ms: Int, seconds: Int) -> Bool { 0 <= seconds * 1000 - ms < 1000 }
@@ -132,7 +135,7 @@ fn undated_driving(stretches: [Stretch]) -> Length {
     }
   }
 
-  var total = Length { shortest: 0, longest: 0 }
+  var total = placement.no_time
   for stretch in stretches {
     if stretch.status is :driving
         and (stretch.start.earliest is none or stretch.end.latest is none) {
@@ -157,7 +160,35 @@ pub fn daily_table(stretches: [Stretch], home: Zone, from: Date?, to: Date?) -> 
     rows.push(["{date}", total_text(day.driving), total_text(day.rest), total_text(day.unknown)])
   }
 
-  unicode.format_table(rows, [])
-    + "\nUnknown time isn't rest, and may hold more driving.\n"
-    + undated_note(stretches)
+  unicode.format_table(rows, []) + unknown_note + undated_note(stretches)
+}
+
+// Whether the window lies wholly before the first day, or wholly after the last.
+fn misses_days(window: Window, home: Zone, from: Date?, to: Date?) -> Bool {
+  (from is some(first) and window.latest is some(end) and end < day_of(first, home).start)
+    or (to is some(last) and window.earliest is some(start) and start >= day_of(last, home).end)
+}
+
+// Lists the shifts that may reach the days asked for, in their recorded order.
+pub fn shift_table(
+  stretches: [Stretch],
+  home: Zone,
+  from: Date?,
+  to: Date?,
+  long_rest: Duration,
+) -> Text {
+  var rows: List<List<Text>> = [
+    ["entry", "began at the earliest", "ended at the latest", "driving", "unknown"],
+  ]
+  for shift in shifts.split(stretches, long_rest) {
+    (first, last) = (stretches[shift.start], stretches[shift.end - 1])
+    reach = Window { earliest: first.start.earliest, latest: last.end.latest }
+    if misses_days(reach, home, from, to) { continue }
+
+    (began, ended) = window_cells(reach, home)
+    (driving, unknown) = shifts.totals(stretches[shift.start..shift.end])
+    rows.push([first.from.label(), began, ended, length_text(driving), length_text(unknown)])
+  }
+
+  unicode.format_table(rows, []) + unknown_note
 }
