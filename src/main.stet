@@ -13,6 +13,7 @@ import ./recorder
 import ./requests { News }
 import ./timeline { Drift, Stretch, Timeline }
 import ./trust
+import ./verdicts { Rule }
 import ./views
 
 // The computer's own date is never read, so a wrong one can't matter.
@@ -46,7 +47,7 @@ type Command =
   // list each stretch with its times
   | timeline(log: cli.File, OfficeOptions)
   | report(log: cli.File, ReportOptions, OfficeOptions)  // add up each day's driving
-  // list the shifts between long rests
+  // judge each shift against the driving limits
   | shifts(log: cli.File, ShiftOptions, ReportOptions, OfficeOptions)
 
 data ClockOptions {
@@ -67,8 +68,12 @@ data ReportOptions {
 } where are_in_order(from, to), "--from is after --to"
 
 data ShiftOptions {
-  long_rest: Limit = 10h,  // the rest that ends a shift
-}
+  max_driving: Limit = 11h,  // the most driving in a shift
+  long_rest: Limit = 10h,    // the rest that ends a shift
+  break_after: Limit = 8h,   // the most driving without a break
+  short_rest: Limit = 30m,   // the rest that counts as a break
+  max_span: Limit = 14h,     // the most time from a shift's first driving through its last
+} where short_rest <= long_rest, "--break is longer than --long-rest"
 
 type Accuracy = Duration where it >= 0s, "can't be negative"
 type Limit = Duration where it > 0s, "has to be more than zero"
@@ -81,7 +86,14 @@ OfficeOptions is cli.Cli {
 }
 
 ReportOptions is cli.Cli
-ShiftOptions is cli.Cli { long_rest as "--long-rest DURATION" }
+
+ShiftOptions is cli.Cli {
+  max_driving as "--max-driving DURATION",
+  long_rest as "--long-rest DURATION",
+  break_after as "--break-after DURATION",
+  short_rest as "--break DURATION",
+  max_span as "--max-span DURATION"
+}
 
 fn are_in_order(from: time.Date?, to: time.Date?) -> Bool {
   not (from is some(first) and to is some(last) and first.is_after(last))
@@ -115,6 +127,14 @@ fn OfficeOptions.trusted_days(self, home: Zone) -> Window {
     earliest: @trust_from.map(date => views.day_of(date, home).start),
     latest: @trust_to.map(date => views.day_of(date, home).end - 1),
   }
+}
+
+fn ShiftOptions.rules(self) -> List<Rule> {
+  [
+    Rule { name: "hours", measure: :driving, limit: @max_driving, pause: @long_rest },
+    Rule { name: "break", measure: :driving, limit: @break_after, pause: @short_rest },
+    Rule { name: "span", measure: :span, limit: @max_span, pause: @long_rest },
+  ]
 }
 
 fn warn_of(flaw: logs.Flaw) {
@@ -182,7 +202,7 @@ fn run(command: Command) -> u8 {
       log,
       options,
       (stretches, home) => {
-        views.shift_table(stretches, home, from, to, limits.long_rest)
+        views.shift_table(stretches, home, from, to, limits.long_rest, limits.rules())
       },
     )
   }

@@ -374,7 +374,7 @@ test "a wrong command line names the options at fault" {
       ("--lapse -5m", "--lapse"),
       ("--lapse 5", "--lapse"),
     )
-    shown = run_command("{each("timeline", "report")} log {options}")
+    shown = run_command("{each("timeline", "report", "shifts")} log {options}")
     expect shown.exit_code == 2 and shown.stdout == ""
     expect shown.stderr.lines()[0].contains(complaint)
   })
@@ -516,5 +516,225 @@ test "a shift's totals add up each stretch's own range" {
       .starts_with(
         "1.1    2027-03-01 17:59:59 UTC  2027-03-02 03:00:01 UTC  4:29:00  0:03:00 to 3:01:04"
       )
+  })
+}
+
+test "twelve hours over midnight are over, and exactly the limit is within" {
+  with_three_days(() => {
+    expect run_command("shifts log --drift 0") == CommandResult {
+      stdout: """
+        entry  began at the earliest    ended at the latest      driving   unknown  hours          break          span
+        1.1    2027-03-01 08:00:00 UTC  2027-03-01 08:00:00 UTC  0:00:00   0:00:00  unsure         unsure         unsure
+        1.4    2027-03-01 18:00:00 UTC  2027-03-02 06:30:00 UTC  12:00:00  0:00:00  over           within         within
+        1.8    2027-03-02 16:30:00 UTC  2027-03-03 06:30:00 UTC  11:00:00  0:00:00  within         within         within
+        1.12   2027-03-03 16:30:00 UTC  2027-03-03 18:30:00 UTC  2:00:00   0:00:00  within so far  within so far  within so far
+
+        Unknown time isn't rest, and may hold more driving.
+        Over on hours from 1.4 to 1.7: 12:00:00 or more
+
+        """,
+    }
+  })
+}
+
+test "the office can set each limit, and a listed shift is judged whole" {
+  with_three_days(() => {
+    write_file("/usr/share/zoneinfo/America/Chicago", zones.fixed("CST", -6h))
+    days = "--zone America/Chicago --from 2027-03-03 --to 2027-03-03"
+    limits = "--max-driving 9h --long-rest 9h --break-after 4h30m --break 45m --max-span 13h"
+    expect run_command("shifts log --drift 0 {days} {limits}") == CommandResult {
+      stdout: """
+        entry  began at the earliest    ended at the latest      driving   unknown  hours          break          span
+        1.8    2027-03-02 10:30:00 CST  2027-03-03 00:30:00 CST  11:00:00  0:00:00  over           over           over
+        1.12   2027-03-03 10:30:00 CST  2027-03-03 12:30:00 CST  2:00:00   0:00:00  within so far  within so far  within so far
+
+        Unknown time isn't rest, and may hold more driving.
+        Over on hours from 1.8 to 1.11: 11:00:00 or more
+        Over on break from 1.8 to 1.9: 8:00:00 or more
+        Over on span from 1.8 to 1.11: 14:00:00 or more
+
+        """,
+    }
+  })
+}
+
+test "with no shift to list, there's still a heading and the note" {
+  with_three_days(() => {
+    expect run_command("shifts log --drift 0 --from 2027-03-04") == CommandResult {
+      stdout: """
+        entry  began at the earliest  ended at the latest  driving  unknown  hours  break  span
+
+        Unknown time isn't rest, and may hold more driving.
+
+        """,
+    }
+  })
+}
+
+test "a night with the recorder off may have been a pause, but doesn't end a shift" {
+  scenarios.run(main.main, autostart: false, () => {
+    write_startup(1, [
+      (20s, :start("b1")),
+      (20s, clock("2027-03-01T06:00:00Z", 0s)),
+      (20s, :duty(:driving)),
+      (20s + 2h, :duty(:rest)),
+      (20s + 12h, :duty(:driving)),
+      (20s + 19h, :alive),
+    ])
+    write_startup(2, [
+      (20s, :start("b2")),
+      (20s, clock("2027-03-02T13:00:00Z", 0s)),
+      (20s, :duty(:driving)),
+      (20s + 7h, :duty(:rest)),
+      (20s + 17h, :duty(:driving)),
+      (20s + 26h, :alive),
+    ])
+    write_startup(3, [
+      (20s, :start("b3")),
+      (20s, clock("2027-03-04T03:00:00Z", 0s)),
+      (20s, :duty(:driving)),
+      (20s + 8h + 1m, :duty(:rest)),
+      (20s + 12h + 1m, :duty(:driving)),
+      (20s + 15h + 1m, :duty(:rest)),
+      (20s + 25h + 1m, :alive),
+    ])
+    expect run_command("shifts log --drift 0") == CommandResult {
+      stdout: """
+        entry  began at the earliest    ended at the latest      driving   unknown   hours   break   span
+        1.1    2027-03-01 06:00:00 UTC  2027-03-01 08:00:00 UTC  2:00:00   0:00:00   unsure  unsure  unsure
+        1.5    2027-03-01 18:00:00 UTC  2027-03-02 20:00:00 UTC  14:00:00  12:00:00  unsure  unsure  unsure
+        2.5    2027-03-03 06:00:00 UTC  2027-03-04 18:01:00 UTC  20:01:00  12:00:00  over    over    over
+
+        Unknown time isn't rest, and may hold more driving.
+        Over on hours from 3.3 to 3.6: 11:01:00 or more
+        Over on break from 2.5 to 2.6: 9:00:00 or more
+        Over on break from 3.3 to 3.4: 8:01:00 or more
+        Over on span from 3.3 to 3.6: 15:01:00 or more
+
+        """,
+    }
+  })
+}
+
+test "a short power cut may have been driving, or the rest of a break" {
+  scenarios.run(main.main, autostart: false, () => {
+    write_startup(1, [
+      (20s, :start("b1")),
+      (20s, clock("2027-03-01T00:00:00Z", 0s)),
+      (20s, :duty(:rest)),
+      (20s + 10h, :duty(:driving)),
+      (20s + 15h, :alive),
+    ])
+    write_startup(2, [
+      (20s, :start("b2")),
+      (20s, clock("2027-03-01T15:10:00Z", 0s)),
+      (20s, :duty(:driving)),
+      (20s + 5h + 55m, :duty(:rest)),
+      (20s + 15h + 55m, :duty(:driving)),
+      (20s + 20h + 55m, :duty(:rest)),
+      (20s + 21h + 15m, :alive),
+    ])
+    write_startup(3, [
+      (20s, :start("b3")),
+      (20s, clock("2027-03-02T12:35:00Z", 0s)),
+      (20s, :duty(:driving)),
+      (20s + 4h, :duty(:rest)),
+      (20s + 14h, :alive),
+    ])
+    expect run_command("shifts log --drift 0") == CommandResult {
+      stdout: """
+        entry  began at the earliest    ended at the latest      driving   unknown  hours   break   span
+        1.1    2027-03-01 00:00:00 UTC  2027-03-01 00:00:00 UTC  0:00:00   0:00:00  unsure  unsure  unsure
+        1.4    2027-03-01 10:00:00 UTC  2027-03-01 21:05:00 UTC  10:55:00  0:10:00  unsure  over    within
+        2.5    2027-03-02 07:05:00 UTC  2027-03-02 16:35:00 UTC  9:00:00   0:10:00  within  unsure  within
+
+        Unknown time isn't rest, and may hold more driving.
+        Over on break from 1.4 to 2.4: 10:55:00 or more
+
+        """,
+    }
+  })
+}
+
+test "a log with no readings is judged too, and drift leaves a close call unsure" {
+  scenarios.run(main.main, autostart: false, () => {
+    write_startup(1, [
+      (20s, :start("b1")),
+      (20s, :duty(:rest)),
+      (20s + 11h, :duty(:driving)),
+      (20s + 17h, :duty(:rest)),
+      (20s + 27h, :duty(:driving)),
+      (20s + 33h, :duty(:rest)),
+      (20s + 44h, :duty(:driving)),
+      (20s + 52h, :duty(:rest)),
+      (20s + 63h, :duty(:driving)),
+      (20s + 72h, :alive),
+    ])
+    write_startup(2, [(20s, :start("b2")), (20s, :duty(:driving)), (20s + 1h, :alive)])
+    expect run_command("shifts log") == CommandResult {
+      stdout: """
+        entry  began at the earliest  ended at the latest  driving               unknown          hours   break   span
+        1.1    unknown                unknown              0:00:00               0:00:00          unsure  unsure  unsure
+        1.3    unknown                unknown              11:59:55 to 12:00:05  0:00:00          unsure  within  unsure
+        1.7    unknown                unknown              7:59:57 to 8:00:03    0:00:00          within  unsure  within
+        1.9    unknown                unknown              9:59:56 to 10:00:04   0:00:17 or more  unsure  over    unsure
+
+        Unknown time isn't rest, and may hold more driving.
+        Over on break from 1.9 to 1.10: 8:59:56 or more
+
+        """,
+    }
+  })
+}
+
+test "a rest that has lapsed doesn't end a shift" {
+  scenarios.run(main.main, autostart: false, () => {
+    write_startup(1, [
+      (20s, :start("b1")),
+      (20s, clock("2007-07-16T00:00:00Z", 0s)),
+      (20s, clock("2027-03-01T00:00:00Z", 0s)),
+      (20s, :duty(:rest)),
+      (20s + 5h, :duty(:rest)),
+      (20s + 10h, :duty(:driving)),
+      (20s + 14h, :duty(:rest)),
+      (20s + 19h, :alive),
+      (20s + 25h, :duty(:driving)),
+      (20s + 28h, :duty(:rest)),
+      (20s + 33h, :duty(:rest)),
+      (20s + 38h, :alive),
+    ])
+    expect run_command("shifts log --drift 0 --lapse 5h --trust-from 2027-01-01") == CommandResult {
+      exit_code: 3,
+      stdout: """
+        entry  began at the earliest    ended at the latest      driving  unknown  hours   break   span
+        1.1    2027-03-01 00:00:00 UTC  2027-03-01 00:00:00 UTC  0:00:00  0:00:00  unsure  unsure  unsure
+        1.6    2027-03-01 10:00:00 UTC  2027-03-02 04:00:00 UTC  7:00:00  6:00:00  unsure  unsure  unsure
+
+        Unknown time isn't rest, and may hold more driving.
+
+        """,
+      stderr: "dutylog: 1 clock reading outside the trusted days is set aside: 1.2\n",
+    }
+  })
+}
+
+test "wrong limits are named, and a break may be as long as the long rest" {
+  with_night(() => {
+    (options, complaint) = each(
+      ("--break 11h", "--break is longer than --long-rest"),
+      ("--long-rest 29m", "--break is longer than --long-rest"),
+      ("--max-driving 0s", "--max-driving: has to be more than zero"),
+      ("--long-rest 0s", "--long-rest: has to be more than zero"),
+      ("--break-after 0s", "--break-after: has to be more than zero"),
+      ("--break 0s", "--break: has to be more than zero"),
+      ("--max-span 0s", "--max-span: has to be more than zero"),
+      ("--max-span -1s", "--max-span has to be a length of time"),
+      ("--max-span 14", "--max-span has to be a length of time"),
+      ("--from 2027-03-02 --to 2027-03-01", "--from is after --to"),
+    )
+    shown = run_command("shifts log {options}")
+    expect shown.exit_code == 2 and shown.stdout == ""
+    expect shown.stderr.lines()[0].contains(complaint)
+    expect run_command("shifts log --break 10h").exit_code == 0
   })
 }

@@ -7,6 +7,7 @@ import ./shifts
 import ./timeline { Stretch }
 import ./totals { Amount, Day }
 import ./truth { World }
+import ./verdicts { Piece, Rule, Verdict }
 
 const unknown_note = "\nUnknown time isn't rest, and may hold more driving.\n"
 
@@ -169,17 +170,36 @@ fn misses_days(window: Window, home: Zone, from: Date?, to: Date?) -> Bool {
     or (to is some(last) and window.earliest is some(start) and start >= day_of(last, home).end)
 }
 
-// Lists the shifts that may reach the days asked for, in their recorded order.
+table verdict_text(verdict: Verdict) -> Str {
+  :over(_)       => "over"
+  :within        => "within"
+  :within_so_far => "within so far"
+  :unsure        => "unsure"
+}
+
+fn excess_line(rule: Rule, piece: Piece) -> Text {
+  amount = amount_text(piece.least, none)
+  "Over on {rule.name} from {piece.from.label()} to {piece.to.label()}: {amount}\n"
+}
+
+// Lists the shifts that may reach the days asked for, in their recorded order, with a column for
+// each rule. Then it says where they were over.
 pub fn shift_table(
   stretches: [Stretch],
   home: Zone,
   from: Date?,
   to: Date?,
   long_rest: Duration,
+  rules: [Rule],
 ) -> Text {
-  var rows: List<List<Text>> = [
-    ["entry", "began at the earliest", "ended at the latest", "driving", "unknown"],
+  heading: List<Text> = [
+    "entry",
+    "began at the earliest",
+    "ended at the latest",
+    "driving",
+    "unknown",
   ]
+  var rows: List<List<Text>> = [heading + rules.map(rule => rule.name)], excesses = ""
   for shift in shifts.split(stretches, long_rest) {
     (first, last) = (stretches[shift.start], stretches[shift.end - 1])
     reach = Window { earliest: first.start.earliest, latest: last.end.latest }
@@ -187,8 +207,23 @@ pub fn shift_table(
 
     (began, ended) = window_cells(reach, home)
     (driving, unknown) = shifts.totals(stretches[shift.start..shift.end])
-    rows.push([first.from.label(), began, ended, length_text(driving), length_text(unknown)])
+    var row: List<Text> = [
+      first.from.label(),
+      began,
+      ended,
+      length_text(driving),
+      length_text(unknown),
+    ]
+    for rule in rules {
+      verdict = rule.judge(stretches, shift)
+      row.push(verdict_text(verdict))
+      if verdict is :over(pieces) {
+        for piece in pieces { excesses.add(excess_line(rule, piece)) }
+      }
+    }
+
+    rows.push(row)
   }
 
-  unicode.format_table(rows, []) + unknown_note
+  unicode.format_table(rows, []) + unknown_note + excesses
 }

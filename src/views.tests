@@ -20,12 +20,15 @@ test "any entries at all can be shown" (
   others: List<Entry>,
   drift: Drift,
   day: Date,
+  rule: Rule,
 ) {
   var log = History(first)
   for entry in others { log.add(entry) }
   stretches = Timeline(log, drift).stretches
   expect timeline_table(stretches, Zone.new_utc()).lines().size > stretches.size
   expect not daily_table(stretches, Zone.new_utc(), day, day).lines()[1][10..].has('-')
+  expect shift_table(stretches, Zone.new_utc(), day, none, rule.pause, [rule])
+    .contains(unknown_note)
 }
 
 test "a time after the year 9999 isn't shown as an earlier one" {
