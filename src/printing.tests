@@ -2,6 +2,7 @@
 // print back into numbers. They cover the steps on either side of the proofs.
 import time
 import server/scenarios { CommandResult, run_command, write_file }
+import ./entries { Duty }
 import ./logs
 import ./main
 import ./trips { Step, Trip }
@@ -303,5 +304,98 @@ fn warns_of(warnings: Str, startup: Int) -> Bool {
     [_, "startups", first, "to", last, ..] =>
       (first.to_int() else 0) <= startup <= (last.to_int() else 0)
     else => line == "dutylog: {logs.file_name(startup)} has damaged or missing entries"
+  })
+}
+
+type Activity = driving | resting | working
+
+// What the driver really did for some of the stretch in this row of the timeline.
+data Spell { row: Int, activity: Activity, ms: Int }
+
+// Spends each third of an unknown stretch on the next of the activities, and the hours before the
+// log on the first.
+fn spells_of(trip: Trip, timeline: [List<Text>], unrecorded: [Activity]) -> List<Spell> {
+  var spells: List<Spell> = [Spell { row: -1, activity: unrecorded[0], ms: 2h.ms() }]
+  for row in 0..timeline.size - 1 {
+    ms = trip.time_of(timeline[row + 1][0]) - trip.time_of(timeline[row][0])
+    match timeline[row][3] {
+      "driving" => spells.push(Spell { row, activity: :driving, ms })
+      "rest" => spells.push(Spell { row, activity: :resting, ms })
+      else => for third in 0..3 {
+        activity = unrecorded[spells.size % unrecorded.size]
+        spells.push(Spell { row, activity, ms: (ms + third) / 3 })
+      }
+    }
+  }
+
+  spells
+}
+
+// Returns the rows in which the driver really drove past the limit.
+fn rows_over(spells: [Spell], is_span: Bool, limit: Duration, pause: Duration) -> List<Int> {
+  var rows = List<Int>(), measured: Int? = none, rested = 0
+  for Spell { row, activity, ms } in spells {
+    rested = if activity is :resting { rested + ms } else { 0 }
+    if activity is :driving {
+      total = (measured else 0) + ms
+      if total > limit.ms() { rows.push(row) }
+      measured = total
+    } else if rested >= pause.ms() {
+      measured = none
+    } else if is_span {
+      measured = measured.map(total => total + ms)
+    }
+  }
+
+  rows
+}
+
+// A duty that's kept for some half hours, and whatever happens next.
+type HalfHours = Int where 0 <= it <= 6
+data Turn { duty: Duty, half_hours: HalfHours, mishap: Step? }
+
+fn Turn.steps(self) -> List<Step> {
+  steps: List<Step> = [:change(@duty), :go_on(@half_hours * 30)]
+  if @mishap is some(step) { steps + [step] } else { steps }
+}
+
+test "each printed shift is true, however the unknown time was really spent" (
+  turns: List<Turn>,
+  unrecorded: [Activity; 5],
+  minutes: LapseMinutes?,
+) {
+  trip = Trip(turns.flat_map(turn => turn.steps()), minutes.map(count => 1m * count))
+  options = "--max-driving 3h --long-rest 100m --break-after 2h --break 45m --max-span 4h"
+  rules = [(false, 3h, 100m), (false, 2h, 45m), (true, 4h, 100m)]
+  with_log(trip, () => {
+    shown = run_in_office("shifts {options}", trip.lapse)
+    usual = run_in_office("timeline", trip.lapse)
+    expect shown.stderr == usual.stderr and shown.exit_code == usual.exit_code
+    if trip.misleads(set_aside(shown)) { return }
+
+    (shifts, timeline) = (rows_of(shown), rows_of(usual))
+    spells = spells_of(trip, timeline, unrecorded)
+    starts =
+      shifts.map(shift => timeline.find_where(row => row[0] == shift[0]) else panic("no such row"))
+    on_duty = spells.filter(spell => spell.row >= 0 and timeline[spell.row][3] != "rest")
+    expect on_duty.all(spell => starts.any(start => start <= spell.row))
+
+    for i, shift in shifts {
+      (start, next) = (starts[i], starts.get(i + 1) else timeline.size)
+      own = on_duty.filter(spell => start <= spell.row < next)
+      driven = own.sum(spell => if timeline[spell.row][3] == "driving" { spell.ms } else { 0 })
+      expect shift[1] == timeline[start][1]
+      expect allows(shift[3], driven) and allows(shift[4], own.sum(spell => spell.ms) - driven)
+
+      for column, (is_span, limit, pause) in rules {
+        was_over = rows_over(spells, is_span, limit, pause).any(row => start <= row < next)
+        match shift[5 + column] {
+          "over" => { expect was_over }
+          "within" => { expect not was_over }
+          "within so far" => { expect not was_over and i == shifts.size - 1 }
+          else => { expect shift[5 + column] == "unsure" }
+        }
+      }
+    }
   })
 }
