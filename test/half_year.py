@@ -32,8 +32,8 @@ def write_startup(day):
             file.write(f"{zlib.crc32(body.encode()):08x} {body}\n")
 
 
-def run_report(*options):
-    command = [os.environ["PROGRAM"], "report", "log", *options]
+def run_report(*options, view="report"):
+    command = [os.environ["PROGRAM"], view, "log", *options]
     report = subprocess.run(command, capture_output=True, text=True)
     assert report.returncode == 3, report.stderr[:1000]
     return report
@@ -74,3 +74,20 @@ rows = run_report("--lapse", "1h").stdout.splitlines()[1:-2]
 assert len(rows) == DAYS, len(rows)
 for row in rows[:WRONG_DAY - 1] + rows[WRONG_DAY + 2:]:
     assert row.endswith("  0:59:59 to 1:00:01  0:59:59 to 1:00:01  21:59:59 to 22:00:01"), row
+
+# Each shift is a power cut of about two hours, which may have been driving, and nine hours more.
+shifts = run_report(view="shifts")
+assert shifts.stderr == report.stderr
+lines = shifts.stdout.splitlines()
+verdicts = [row.split()[-3:] for row in lines[1:DAYS + 1]]
+assert verdicts == [["unsure", "over", "unsure"]] + [["unsure", "over", "within"]] * (DAYS - 1)
+
+excesses = [f"Over on break from {n}.2 to {n}.3242: 8:59:57 or more" for n in range(1, DAYS + 1)]
+excesses[WRONG_DAY] = excesses[WRONG_DAY].replace("8:59:57", "8:59:56")
+assert lines[DAYS + 3:] == excesses
+
+# If no rest is long enough, the whole log is one shift.
+lines = run_report("--long-rest", "20h", view="shifts").stdout.splitlines()
+assert lines[1].split()[-3:] == ["over", "over", "over"] and lines[2] == "", lines[:3]
+assert lines[4] == "Over on hours from 1.2 to 183.3242: 1646:53:51 or more", lines[4]
+assert lines[5:-1] == excesses
