@@ -33,6 +33,8 @@ pub spec fn Stretch.is_true(self, world: World) -> Bool {
   @allows(world.time_of(@from), world.time_of(@to))
 }
 
+pub spec fn Stretch.lasted(self, world: World) -> Int { world.time_of(@to) - world.time_of(@from) }
+
 // How much of the period these stretches spend in a duty.
 pub spec fn spent(world: World, stretches: [Stretch], duty: Duty, period: Period) -> Int {
   stretches.sum(stretch => {
