@@ -3,6 +3,7 @@ import ./entries { Entry }
 import ./placement { Length }
 import ./shifts { Shift }
 import ./timeline { Stretch }
+import ./truth { Period, World }
 
 // A span is all of the time from the first driving through the last.
 pub type Measure = driving | span
@@ -17,6 +18,57 @@ pub data Piece { from: Entry, to: Entry, least: Int }
 
 pub type Verdict = over(List<Piece>) | within | within_so_far | unsure
 
+// Whether each stretch really lasted as shown, and ended as the next began.
+spec fn are_true(world: World, stretches: [Stretch]) -> Bool {
+  (every stretch in stretches { stretch.length.allows(stretch.lasted(world)) })
+    and every i in 1..stretches.size { stretches[i - 1].to == stretches[i].from }
+}
+
+// Whether the driver may have rested for the whole period, since no recorded driving interrupts it.
+spec fn may_be_rest(world: World, stretches: [Stretch], period: Period) -> Bool {
+  every stretch in stretches {
+    if stretch.status is :driving {
+      world.time_of(stretch.to) <= period.start or period.end <= world.time_of(stretch.from)
+    }
+  }
+}
+
+// Whether the piece begins and ends with recorded driving.
+spec fn Piece.is_driven(self, stretches: [Stretch]) -> Bool {
+  (any stretch in stretches { stretch.status is :driving and stretch.from == @from })
+    and any stretch in stretches { stretch.status is :driving and stretch.to == @to }
+}
+
+// Whether the piece had no pause, even if all of its unknown time was rest.
+spec fn Rule.had_no_pause(self, world: World, stretches: [Stretch], piece: Piece) -> Bool {
+  every rest: Period {
+    if world.time_of(piece.from) <= rest.start
+        and rest.end <= world.time_of(piece.to)
+        and may_be_rest(world, stretches, rest) {
+      (rest.end - rest.start) * 1000 < @pause.micros()
+    }
+  }
+}
+
+// Whether the piece measured as much as it says, even if none of its unknown time was driving.
+spec fn Rule.reached(self, world: World, stretches: [Stretch], piece: Piece) -> Bool {
+  (start, end) = (world.time_of(piece.from), world.time_of(piece.to))
+  if @measure is :span { return piece.least <= end - start }
+  every period: Period {
+    if period.start <= start and end <= period.end {
+      piece.least <= timeline.spent(world, stretches, :driving, period)
+    }
+  }
+}
+
+// Whether the driver broke the rule in this piece, however the unknown time was spent.
+spec fn Rule.was_broken(self, world: World, stretches: [Stretch], piece: Piece) -> Bool {
+  piece.is_driven(stretches)
+    and @had_no_pause(world, stretches, piece)
+    and @reached(world, stretches, piece)
+    and piece.least * 1000 > @limit.micros()
+}
+
 fn Rule.is_exceeded_by(self, ms: Int) -> Bool { ms > @limit.ms() }
 
 fn Rule.could_pause_in(self, length: Length) -> Bool {
@@ -25,8 +77,42 @@ fn Rule.could_pause_in(self, length: Length) -> Bool {
 
 // Cuts out each run of rest and unknown time that could have been a pause.
 fn Rule.pieces(self, stretches: [Stretch]) -> List<Piece> {
+  claim every piece in result { piece.is_driven(stretches) }
+  claim every world: World {
+    if are_true(world, stretches) {
+      every piece in result {
+        @had_no_pause(world, stretches, piece) and @reached(world, stretches, piece)
+      }
+    }
+  }
+
   var pieces = List<Piece>(), since_driving = placement.no_time
-  for stretch in stretches {
+  for i, stretch in stretches {
+    invariant every piece in pieces { piece.is_driven(stretches) }
+    invariant every world: World {
+      if are_true(world, stretches) and pieces.last() is some(piece) {
+        i > 0
+          and world.time_of(piece.from) <= world.time_of(piece.to)
+          and since_driving.allows(world.time_of(stretches[i - 1].to) - world.time_of(piece.to))
+      }
+    }
+
+    invariant every world: World, period: Period {
+      if are_true(world, stretches) { timeline.spent(world, stretches[..i], :driving, period) >= 0 }
+    }
+
+    invariant every world: World {
+      if are_true(world, stretches) {
+        every piece in pieces { @had_no_pause(world, stretches, piece) }
+      }
+    }
+
+    invariant every world: World {
+      if are_true(world, stretches) {
+        every piece in pieces { @reached(world, stretches[..i], piece) }
+      }
+    }
+
     if stretch.status is not :driving {
       since_driving = since_driving.followed_by(stretch.length)
       continue
@@ -64,6 +150,13 @@ fn Rule.could_be_broken(self, stretches: [Stretch]) -> Bool {
 
 // `stretches` are those of the whole log.
 pub fn Rule.judge(self, stretches: [Stretch], shift: Shift) -> Verdict {
+  claim every world: World {
+    if are_true(world, stretches) and result is :over(pieces) {
+      pieces.size > 0
+        and every piece in pieces { @was_broken(world, stretches[shift.start..shift.end], piece) }
+    }
+  }
+
   own = stretches[shift.start..shift.end]
   excesses = @pieces(own).filter(piece => @is_exceeded_by(piece.least))
   if not excesses.is_empty() { return :over(excesses) }
