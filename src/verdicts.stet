@@ -1,8 +1,11 @@
 // Judges a shift against a driving limit. All numbers are in milliseconds.
+part proofs/verdicts
+
 import ./entries { Entry }
+import ./history { History }
 import ./placement { Length }
 import ./shifts { Shift }
-import ./timeline { Stretch }
+import ./timeline { Drift, Stretch, Timeline }
 import ./truth { Period, World }
 
 // A span is all of the time from the first driving through the last.
@@ -69,6 +72,77 @@ spec fn Rule.was_broken(self, world: World, stretches: [Stretch], piece: Piece) 
     and piece.least * 1000 > @limit.micros()
 }
 
+// Whether the driver may have gone through the period with no pause, since none was recorded in it.
+spec fn Rule.may_lack_pause(self, world: World, stretches: [Stretch], period: Period) -> Bool {
+  every stretch in stretches {
+    if stretch.status is :rest {
+      world.overlap(stretch.from, stretch.to, period) * 1000 < @pause.micros()
+    }
+  }
+}
+
+// Whether the moment lies in driving or in unknown time.
+spec fn may_be_driving(world: World, stretches: [Stretch], moment: Int) -> Bool {
+  any stretch in stretches {
+    stretch.status is not :rest
+      and world.time_of(stretch.from) <= moment <= world.time_of(stretch.to)
+  }
+}
+
+// How much of the period is driving or unknown.
+spec fn most_driving(world: World, stretches: [Stretch], period: Period) -> Int {
+  stretches.sum(stretch => {
+    if stretch.status is :rest { 0 } else { world.overlap(stretch.from, stretch.to, period) }
+  })
+}
+
+// Whether the period keeps to the limit, even if all of its unknown time was driving.
+spec fn Rule.allows(self, world: World, stretches: [Stretch], period: Period) -> Bool {
+  match @measure {
+    :driving => most_driving(world, stretches, period) * 1000 <= @limit.micros()
+    :span => (period.end - period.start) * 1000 <= @limit.micros()
+      or not may_be_driving(world, stretches, period.start)
+      or not may_be_driving(world, stretches, period.end)
+  }
+}
+
+// Whether the driver kept the rule in this shift, however the unknown time was spent. Any period
+// that touches the shift and may lack a pause keeps to the limit. It begins inside the log, and
+// unless the verdict is only `so_far`, it ends inside it too.
+spec fn Rule.was_kept(
+  self,
+  world: World,
+  stretches: [Stretch],
+  shift: Shift,
+  so_far: Bool,
+) -> Bool {
+  shift.end <= stretches.size and every period: Period {
+    if world.time_of(stretches[shift.start].from) <= period.end
+        and period.start <= world.time_of(stretches[shift.end - 1].to)
+        and @may_lack_pause(world, stretches, period) {
+      @allows(world, stretches, period)
+        and world.time_of(stretches[0].from) < period.start
+        and (so_far or period.end < world.time_of(stretches[stretches.size - 1].to))
+    }
+  }
+}
+
+spec fn Rule.bears_out(
+  self,
+  world: World,
+  stretches: [Stretch],
+  shift: Shift,
+  verdict: Verdict,
+) -> Bool {
+  shift.end <= stretches.size and match verdict {
+    :over(pieces) => pieces.size > 0
+      and every piece in pieces { @was_broken(world, stretches[shift.start..shift.end], piece) }
+    :within => @was_kept(world, stretches, shift, false)
+    :within_so_far => @was_kept(world, stretches, shift, true)
+    :unsure => true
+  }
+}
+
 fn Rule.is_exceeded_by(self, ms: Int) -> Bool { ms > @limit.ms() }
 
 fn Rule.could_pause_in(self, length: Length) -> Bool {
@@ -133,8 +207,61 @@ fn Rule.pieces(self, stretches: [Stretch]) -> List<Piece> {
 
 // Takes all unknown time for driving, and only a rest that's surely long enough for a pause.
 fn Rule.could_be_broken(self, stretches: [Stretch]) -> Bool {
+  claim every world: World, period: Period {
+    if not result and are_true(world, stretches) and @may_lack_pause(world, stretches, period) {
+      @allows(world, stretches, period)
+    }
+  }
+
   var measured = placement.no_time, has_set_off = false
-  for stretch in stretches {
+  for i, stretch in stretches {
+    invariant every world: World {
+      if are_true(world, stretches) {
+        every k in 0..i {
+          world.time_of(stretches[k].to) <= world.time_of(stretches[i - 1].to)
+        }
+      }
+    }
+
+    invariant every world: World, period: Period {
+      if i > 0
+          and are_true(world, stretches)
+          and world.time_of(stretches[i - 1].to) <= period.start {
+        most_driving(world, stretches[..i], period) == 0
+      }
+    }
+
+    invariant every world: World, period: Period {
+      if @measure is :driving
+          and i > 0
+          and are_true(world, stretches)
+          and @may_lack_pause(world, stretches, period)
+          and world.time_of(stretches[i - 1].to) <= period.end
+          and measured.longest is some(longest) {
+        most_driving(world, stretches[..i], period) <= longest
+      }
+    }
+
+    invariant every world: World, period: Period {
+      if @measure is :span
+          and i > 0
+          and are_true(world, stretches)
+          and @may_lack_pause(world, stretches, period)
+          and world.time_of(stretches[i - 1].to) <= period.end
+          and may_be_driving(world, stretches[..i], period.start) {
+        has_set_off
+          and if measured.longest is some(longest) {
+            world.time_of(stretches[i - 1].to) - period.start <= longest
+          }
+      }
+    }
+
+    invariant every world: World, period: Period {
+      if are_true(world, stretches) and @may_lack_pause(world, stretches, period) {
+        @allows(world, stretches[..i], period)
+      }
+    }
+
     if shifts.is_pause(stretch, @pause) {
       (measured, has_set_off) = (placement.no_time, false)
     } else if stretch.status is not :rest {
@@ -151,9 +278,8 @@ fn Rule.could_be_broken(self, stretches: [Stretch]) -> Bool {
 // `stretches` are those of the whole log.
 pub fn Rule.judge(self, stretches: [Stretch], shift: Shift) -> Verdict {
   claim every world: World {
-    if are_true(world, stretches) and result is :over(pieces) {
-      pieces.size > 0
-        and every piece in pieces { @was_broken(world, stretches[shift.start..shift.end], piece) }
+    if are_true(world, stretches) and shift.is_between_rests(stretches, @pause) {
+      @bears_out(world, stretches, shift, result)
     }
   }
 
@@ -163,5 +289,32 @@ pub fn Rule.judge(self, stretches: [Stretch], shift: Shift) -> Verdict {
 
   // A shift that opens the log may have begun earlier.
   if shift.start == 0 or @could_be_broken(own) { return :unsure }
+
+  prove every world: World {
+    if are_true(world, stretches) and shift.is_between_rests(stretches, @pause) {
+      @was_kept(world, stretches, shift, shift.end == stretches.size)
+    }
+  } by {
+    kept_inside_is_kept(world, stretches, shift, self)
+  }
+
   if shift.end == stretches.size { :within_so_far } else { :within }
+}
+
+// From a log's entries to a shift's verdict: unless it's unsure, it's true.
+pub proof fn verdicts_are_true(
+  world: World,
+  log: History,
+  drift: Drift,
+  long_rest: Duration,
+  rule: Rule,
+) {
+  require world.drift == drift and rule.pause <= long_rest
+  claim if Timeline(log, drift) returns placed and placed.is_about(world, log) {
+    every shift in shifts.split(placed.stretches, long_rest) {
+      if rule.judge(placed.stretches, shift) returns verdict {
+        rule.bears_out(world, placed.stretches, shift, verdict)
+      }
+    }
+  }
 }
