@@ -127,6 +127,7 @@ spec fn Rule.was_kept(
   }
 }
 
+// Whether the verdict is true of what really happened.
 spec fn Rule.bears_out(
   self,
   world: World,
@@ -223,14 +224,7 @@ fn Rule.could_be_broken(self, stretches: [Stretch]) -> Bool {
       }
     }
 
-    invariant every world: World, period: Period {
-      if i > 0
-          and are_true(world, stretches)
-          and world.time_of(stretches[i - 1].to) <= period.start {
-        most_driving(world, stretches[..i], period) == 0
-      }
-    }
-
+    // `measured` covers any period that has come this far with no pause.
     invariant every world: World, period: Period {
       if @measure is :driving
           and i > 0

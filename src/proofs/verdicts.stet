@@ -34,11 +34,6 @@ proof fn rests_fence_in(
   (before, own, after) =
     (stretches[..shift.start], stretches[shift.start..shift.end], stretches[shift.end..])
   prove world.time_of(stretches[shift.start - 1].from) < period.start
-  prove if shift.end < stretches.size { period.end < world.time_of(stretches[shift.end].to) }
-  prove every stretch in before {
-    stretch.status is :rest
-      or world.time_of(stretch.from) <= world.time_of(stretch.to) < period.start
-  }
 
   prove every stretch in after {
     stretch.status is :rest or period.end < world.time_of(stretch.from) <= world.time_of(stretch.to)
@@ -46,8 +41,6 @@ proof fn rests_fence_in(
 
   prove most_driving(world, before, period) == 0
   prove most_driving(world, after, period) == 0
-  prove stretches == before + own + after
-  prove most_driving(world, before + own + after, period) == most_driving(world, own, period)
 }
 
 proof fn kept_inside_is_kept(world: World, stretches: [Stretch], shift: Shift, rule: Rule) {
@@ -63,7 +56,6 @@ proof fn kept_inside_is_kept(world: World, stretches: [Stretch], shift: Shift, r
 
   claim rule.was_kept(world, stretches, shift, shift.end == stretches.size)
 
-  prove are_true(world, stretches[shift.start..shift.end])
   prove every period: Period {
     if world.time_of(stretches[shift.start].from) <= period.end
         and period.start <= world.time_of(stretches[shift.end - 1].to)
@@ -75,6 +67,5 @@ proof fn kept_inside_is_kept(world: World, stretches: [Stretch], shift: Shift, r
     }
   } by {
     rests_fence_in(world, stretches, shift, rule, period)
-    prove rule.may_lack_pause(world, stretches[shift.start..shift.end], period)
   }
 }
