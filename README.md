@@ -39,7 +39,7 @@ Build it with `stet release -o out/dutylog`, and put out/ on the PATH.
 | Option | Meaning |
 |-|-|
 | `--zone America/Chicago` | The time zone, which is otherwise UTC. |
-| `--from 2027-03-01`, `--to 2027-03-31` | The days that `report` lists. |
+| `--from 2027-03-01`, `--to 2027-03-31` | The days that `report` or `shifts` lists. |
 | `--trust-from 2027-01-01`, `--trust-to 2027-12-31` | The first and last day on which a clock reading is believable, in that zone. Either may be given alone. A reading that lies wholly outside them is set aside, before the others vote. |
 | `--lapse 5m` | How long a duty counts unless it's repeated. Without it, nothing lapses. |
 | `--drift 500` | How far the truck's elapsed time may be off, in parts per million. It's 100 by default, and 0 in the tables above. Raise it if a time daemon corrects the clock by changing its speed. |
@@ -50,7 +50,37 @@ The exit code is 0 for success, 1 for a failure and 2 for a wrong command line. 
 
 That last warning usually means that the receiver was years out, so that some driving is listed under the wrong days. Run the command again with `--trust-from` or `--trust-to`. **A wrong reading that passes these checks and the vote is still believed,** as when the receiver is only months out for the first boot, or years out for the whole log and no trusted days are given.
 
-Half a year of log is about 115 MB, and takes half a second and 85 MB of memory to report on.
+Half a year of log is about 115 MB, and takes half a second and 85 MB of memory for `report` or `shifts`.
+
+## Shifts and the driving limits
+
+`dutylog shifts log` judges the time between long rests, whichever days it falls on. It has all of `report`'s options, warnings and exit codes, and no verdict changes the exit code. With `--drift 0`:
+
+    entry  began at the earliest    ended at the latest      driving   unknown  hours          break          span
+    1.1    2027-03-01 08:00:00 UTC  2027-03-01 08:00:00 UTC  0:00:00   0:00:00  unsure         unsure         unsure
+    1.4    2027-03-01 18:00:00 UTC  2027-03-02 06:30:00 UTC  12:00:00  0:00:00  over           within         within
+    1.8    2027-03-02 16:30:00 UTC  2027-03-03 06:30:00 UTC  11:00:00  0:00:00  within         within         within
+    1.12   2027-03-03 16:30:00 UTC  2027-03-03 18:30:00 UTC  2:00:00   0:00:00  within so far  within so far  within so far
+
+    Unknown time isn't rest, and may hold more driving.
+    Over on hours from 1.4 to 1.7: 12:00:00 or more
+
+A long rest is one stretch of rest that surely lasted as long as `--long-rest`. Any other stretch, however short, interrupts a rest. Each run of stretches that's left between the long rests is a shift, even with no driving. `--from` and `--to` only leave out a shift that surely lies outside their days, and a listed shift is always judged whole.
+
+| Column | What it measures | Its limit | The pause that starts it afresh |
+|-|-|-|-|
+| hours | driving | `--max-driving 11h` | `--long-rest 10h` |
+| break | driving | `--break-after 8h` | `--break 30m` |
+| span | all time from the first driving through the last | `--max-span 14h` | `--long-rest 10h` |
+
+Those are the defaults. Each has to be more than zero, and `--break` can't be longer than `--long-rest`. Exactly the limit is allowed, and exactly the pause is enough. **These three limits aren't the whole of any country's law.** There's no weekly limit here, for instance, and no account of other work, so `within` doesn't mean that a shift was legal.
+
+- `over`: the limit was exceeded, even by the shortest lengths, and even if every run of rest and unknown time that could have been a pause was one. A line below the table gives the entries where that driving began and ended, since a shift may run for days if the recorder is off at night.
+- `within`: the limit was kept, even by the longest lengths, with all unknown time taken for driving, and only a rest that was surely long enough taken for a pause.
+- `within so far`: the same, up to the log's last entry, but no long rest has followed yet.
+- `unsure`: anything else. A shift with no long rest before it in the log may have begun earlier, so it's either `over` or `unsure`.
+
+Drift is allowed for, so a rest that the truck counted as just ten hours may not be a long rest.
 
 ## What's proved
 
@@ -67,10 +97,13 @@ In the office, from the entries that were read, whichever others were lost, and 
 - With `--lapse`, once a duty hasn't been given for that long, plus the drift, no more real time is credited to it until it's given again.
 - Each stretch really began, ended and lasted within its bounds.
 - Each day's recorded driving, recorded rest and unknown time lie within its totals, and the driving that has no earliest or no latest time lies within the note's total.
+- Every stretch but a long rest is in exactly one shift. Only long rests divide the shifts, and they keep their recorded order. The driving and the unknown time of a run of stretches lie within its totals.
+- If a shift is `over`, each piece that's named really measured at least its amount, which exceeds the limit, and had no room for a pause, however the unknown time was spent.
+- If a shift is `within`, it really kept the limit, even if all of its unknown time was driving, and whatever happened before or after the log. `within so far` says the same up to the log's last entry.
 - Given the readings in use, the search for neighbors over 366 days apart finds all of them and no others. Passing it those readings, and printing its warnings, is only tested.
 - A time or an amount is rounded outward to whole seconds, and an amount is written as the right hours, minutes and seconds.
 
-Those proofs begin once the files have been read, and end at the cells of the tables. They say that the bounds are true, but not that they're narrow, nor that a run finishes. Only two steps are proved to be as narrow as they can be, to a millisecond: allowing for drift, and placing entries between readings.
+Those proofs begin once the files have been read, and end at the cells of the tables. They say that the bounds and verdicts are true, but not that the bounds are narrow, nor when a verdict is `unsure`, nor that a run finishes. Only two steps are proved to be as narrow as they can be, to a millisecond: allowing for drift, and placing entries between readings.
 
 ## What's only tested or checked
 
@@ -78,6 +111,7 @@ Those proofs begin once the files have been read, and end at the cells of the ta
 - A change of duty is saved with its command's time, and no heartbeat or stop vouches for time in which a command was waiting or the socket was gone. That's tested on generated calls, disk stalls and signals. The office's proofs take the entries' times as they find them.
 - Reading files in order, skipping damage and warning of it, where a day begins and which days are listed, writing dates, and putting each cell in its place are tested. Generated trips are saved to a simulated disk, and what the commands print is read back and compared with what really happened. They have power cuts, clean stops, inexact sleep, wrong readings, lost and damaged entries, and missing startups.
 - Turning `--trust-from` and `--trust-to` into times, counting the readings outside them, and passing the options on are tested. Generated trips are printed with trusted days and with lapses. Others have a receiver that's years out for some boots and right for others, and each day has to be true unless the office is warned.
+- That a verdict is `unsure` only when it should be, and that every piece that's over is named with its full amount, are tested against a slow model. Giving each column its options, choosing shifts by `--from` and `--to`, and filling in their rows and lines are tested on examples. The verdicts printed for generated trips are compared with what a driver really did, who drove, rested and worked in the unknown time.
 - Choosing which readings to outvote is tested against comparing every pair. Every report and timeline also checks that the readings it uses can all be true, and would stop if they couldn't.
 - How narrow the bounds are is tested on examples that were worked out by hand.
 - The socket and signals are tested on a simulated kernel and a real one. Sleep is only tested on a simulated one.
