@@ -738,3 +738,27 @@ test "wrong limits are named, and a break may be as long as the long rest" {
     expect run_command("shifts log --break 10h").exit_code == 0
   })
 }
+
+test "each column has its own limit and pause, and the defaults are exact" {
+  scenarios.run(main.main, autostart: false, () => {
+    (first, rest, second, options, verdicts) = each(
+      (8h, 3h, 3h + 1ms, "", "over within over"),
+      (8h, 3h + 1ms, 3h, "", "within within over"),
+      (8h + 1ms, 30m, 1h, "", "within over within"),
+      (8h, 30m - 1ms, 1h, "", "within over within"),
+      (8h, 44m, 1h, "--break 45m", "within over within"),
+      (8h, 15m, 1h, "--break 15m", "within within within"),
+      (6h, 11h, 6h, "--long-rest 12h", "over within over"),
+    )
+    write_startup(1, [
+      (0s, :duty(:rest)),
+      (12h, :duty(:driving)),
+      (12h + first, :duty(:rest)),
+      (12h + first + rest, :duty(:driving)),
+      (12h + first + rest + second, :duty(:rest)),
+      (48h, :stop),
+    ])
+    row = run_command("shifts log --drift 0 {options}").stdout.lines()[1].words().list()
+    expect row.last_items(3).join(" ") == verdicts
+  })
+}
