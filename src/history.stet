@@ -47,7 +47,8 @@ pub type History {
   pub readonly first: Entry,
   pub readonly legs: List<Leg> = [],
   pub readonly lapse: Duration?,                 // how long a duty counts unless it's repeated
-  duty: Duty?,                                   // the last one given, even if it has lapsed
+  pub readonly last_given: Duty?,                // the last duty given, whatever happened since
+  duty: Duty?,                                   // the same, but none after an interruption
   given_at: Elapsed,                             // when a duty was last given
   boot_id: Text?,                                // none if the last startup's first entry is lost
   pub readonly entries: ProofOnly<List<Entry>>,  // all that were added, heartbeats too
@@ -101,6 +102,7 @@ pub fn History.new(first: Entry, lapse: Duration? = none) -> History {
   History {
     first,
     lapse,
+    last_given: duty_after(first, none),
     duty: duty_after(first, none),
     given_at: if first.event is :duty(_) { first.elapsed } else { 0 },
     boot_id: boot_id_of(first),
@@ -199,7 +201,7 @@ pub fn History.add(edit self, entry: Entry) {
   leg = Leg { status, boot: @boot_before(entry), end: entry }
   if entry.startup != @last().startup { @boot_id = boot_id_of(entry) }
   @duty = duty_after(entry, if interrupted is none { @duty } else { none })
-  if entry.event is :duty(_) { @given_at = entry.elapsed }
+  if entry.event is :duty(given) { (@last_given, @given_at) = (given, entry.elapsed) }
 
   if interrupted is none and @legs.last() is some(last) and last.runs_into(leg) { _ = @legs.pop() }
   @legs.push(leg)

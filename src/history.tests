@@ -7,10 +7,14 @@ fn startup(number: Int, events: [Event], from: Int = 0) -> List<Entry> {
   })
 }
 
-fn legs_of(log: [Entry]) -> Text {
+fn history_of(log: [Entry]) -> History {
   var history = History(log[0])
   for entry in log[1..] { history.add(entry) }
-  history.legs.map(leg => "{leg.status.name} {leg.boot.name} {leg.end.label()}").join(", ")
+  history
+}
+
+fn legs_of(log: [Entry]) -> Text {
+  history_of(log).legs.map(leg => "{leg.status.name} {leg.boot.name} {leg.end.label()}").join(", ")
 }
 
 const resting: List<Event> = [:start("a"), :duty(:rest), :alive, :alive]
@@ -56,4 +60,12 @@ test "time that the recorder didn't count isn't rest, even within a startup" {
   var log = startup(1, resting + [:alive, :alive])
   log[4].elapsed = 2500
   expect legs_of(log) == "undeclared same 1.2, rest same 1.4, off unsure 1.5, undeclared same 1.6"
+}
+
+test "the last duty given is known, even if it has no leg yet or a power cut came after it" {
+  setting_off = startup(1, resting + [:duty(:driving)])
+  expect history_of(setting_off).last_given == :driving
+  expect history_of(setting_off + startup(2, [:start("b"), :alive])).last_given == :driving
+  expect history_of(startup(1, [:duty(:rest)])).last_given == :rest
+  expect history_of(startup(1, [:start("a"), :alive])).last_given is none
 }
