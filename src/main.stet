@@ -9,9 +9,10 @@ import zone { Zone }
 import ./entries { Entry }
 import ./logs
 import ./placement { Window }
+import ./readiness
 import ./recorder
 import ./requests { News }
-import ./timeline { Drift, Stretch, Timeline }
+import ./timeline { Drift, Timeline }
 import ./trust
 import ./verdicts { Rule }
 import ./views
@@ -73,6 +74,7 @@ data ShiftOptions {
   break_after: Limit = 8h,   // the most driving without a break
   short_rest: Limit = 30m,   // the rest that counts as a break
   max_span: Limit = 14h,     // the most time from a shift's first driving through its last
+  ready: Bool,               // also say when the driver may set off again
 } where short_rest <= long_rest, "--break is longer than --long-rest"
 
 type Accuracy = Duration where it >= 0s, "can't be negative"
@@ -163,7 +165,7 @@ fn warn_of_leap(first: Entry, second: Entry) {
 }
 
 // Prints a view of the log, and warns of whatever is left out or in doubt. Returns the exit code.
-fn show(log: cli.File, options: OfficeOptions, view: fn([Stretch], Zone) -> Text) -> u8 {
+fn show(log: cli.File, options: OfficeOptions, view: fn(Timeline, Zone) -> Text) -> u8 {
   home = zone_named(options.zone)
   contents = logs.read(log.path(), options.trusted_days(home), options.lapse)
   history = contents.history else fail error.other("there are no entries in {log}")
@@ -177,7 +179,7 @@ fn show(log: cli.File, options: OfficeOptions, view: fn([Stretch], Zone) -> Text
 
   for (first, second) in placed.leaps { warn_of_leap(first, second) }
 
-  io.with_stdout(add => add(view(placed.stretches, home)))
+  io.with_stdout(add => add(view(placed, home)))
   is_sound = contents.flaws.is_empty()
     and contents.distrusted is none
     and placed.set_aside.is_empty()
@@ -195,14 +197,21 @@ fn run(command: Command) -> u8 {
         else fail cli.invalid("dutylog", requests.Refusal.out_of_range.message)
       tell(log, :clock(reading))
     }
-    :timeline(log, options) => return show(log, options, views.timeline_table)
-    :report(log, ReportOptions { from, to }, options) =>
-      return show(log, options, (stretches, home) => views.daily_table(stretches, home, from, to))
+    :timeline(log, options) =>
+      return show(log, options, (placed, home) => views.timeline_table(placed.stretches, home))
+    :report(log, ReportOptions { from, to }, options) => return show(
+      log,
+      options,
+      (placed, home) => views.daily_table(placed.stretches, home, from, to),
+    )
     :shifts(log, limits, ReportOptions { from, to }, options) => return show(
       log,
       options,
-      (stretches, home) => {
-        views.shift_table(stretches, home, from, to, limits.long_rest, limits.rules())
+      (placed, home) => {
+        long_rest = limits.long_rest
+        listing = views.shift_table(placed.stretches, home, from, to, long_rest, limits.rules())
+        if not limits.ready { return listing }
+        listing + views.ready_line(readiness.judge(placed, long_rest), home)
       },
     )
   }

@@ -762,3 +762,235 @@ test "each column has its own limit and pause, and the defaults are exact" {
     expect row.last_items(3).join(" ") == verdicts
   })
 }
+
+test "a short break doesn't count toward the rest after the last driving" {
+  scenarios.run(main.main, autostart: false, () => {
+    write_startup(1, [
+      (20s, :start("b1")),
+      (20s, clock("2027-03-01T08:00:00Z", 0s)),
+      (20s, :duty(:driving)),
+      (20s + 4h, :duty(:rest)),
+      (20s + 4.5h, :duty(:driving)),
+      (20s + 8h, :duty(:rest)),
+      (20s + 14h, :alive),
+    ])
+    expect run_command("shifts log --ready --drift 0") == CommandResult {
+      stdout: """
+        entry  began at the earliest    ended at the latest      driving  unknown  hours   break   span
+        1.1    2027-03-01 08:00:00 UTC  2027-03-01 22:00:00 UTC  7:30:00  0:00:00  unsure  unsure  unsure
+
+        Unknown time isn't rest, and may hold more driving.
+        Not ready: rested 6:00:00, with 4:00:00 to go, until 2027-03-02 02:00:00 UTC.
+
+        """,
+    }
+  })
+}
+
+test "exactly the long rest is enough to be ready, and repeating the duty doesn't interrupt it" {
+  scenarios.run(main.main, autostart: false, () => {
+    write_startup(1, [
+      (20s, :start("b1")),
+      (20s, clock("2027-03-01T08:00:00Z", 0s)),
+      (20s, :duty(:driving)),
+      (20s + 8h, :duty(:rest)),
+      (20s + 12h, :duty(:rest)),
+      (20s + 18h, :alive),
+    ])
+    expect run_command("shifts log --ready --drift 0") == CommandResult {
+      stdout: """
+        entry  began at the earliest    ended at the latest      driving  unknown  hours   break   span
+        1.1    2027-03-01 08:00:00 UTC  2027-03-01 16:00:00 UTC  8:00:00  0:00:00  unsure  unsure  unsure
+
+        Unknown time isn't rest, and may hold more driving.
+        Ready: rested 10:00:00.
+
+        """,
+    }
+  })
+}
+
+test "drift can leave a driver a few seconds short of ready" {
+  scenarios.run(main.main, autostart: false, () => {
+    write_startup(1, [
+      (20s, :start("b1")),
+      (20s, clock("2027-03-01T08:00:00Z")),
+      (20s, :duty(:driving)),
+      (20s + 5h, :duty(:rest)),
+      (20s + 15h, :alive),
+    ])
+    expect run_command("shifts log --ready") == CommandResult {
+      stdout: """
+        entry  began at the earliest    ended at the latest      driving             unknown  hours   break   span
+        1.1    2027-03-01 07:59:59 UTC  2027-03-01 23:00:07 UTC  4:59:58 to 5:00:02  0:00:00  unsure  unsure  unsure
+
+        Unknown time isn't rest, and may hold more driving.
+        Not ready: rested 9:59:56, with 0:00:04 to go, until 2027-03-01 23:00:10 UTC.
+
+        """,
+    }
+  })
+}
+
+test "a driver who has only just set off isn't ready, however long the rest before" {
+  scenarios.run(main.main, autostart: false, () => {
+    write_startup(1, [
+      (20s, :start("b1")),
+      (20s, clock("2027-03-01T08:00:00Z", 0s)),
+      (20s, :duty(:driving)),
+      (20s + 5h, :duty(:rest)),
+      (20s + 16h, :duty(:driving)),
+    ])
+    expect run_command("shifts log --ready --drift 0") == CommandResult {
+      stdout: """
+        entry  began at the earliest    ended at the latest      driving  unknown  hours   break   span
+        1.1    2027-03-01 08:00:00 UTC  2027-03-01 13:00:00 UTC  5:00:00  0:00:00  unsure  unsure  unsure
+
+        Unknown time isn't rest, and may hold more driving.
+        Not ready: no rest has begun.
+
+        """,
+    }
+  })
+}
+
+test "with no latest time, there's no telling when the rest will be complete" {
+  scenarios.run(main.main, autostart: false, () => {
+    write_startup(1, [
+      (20s, :start("b1")),
+      (20s, :duty(:rest)),
+      (20s + 11h, :duty(:driving)),
+      (20s + 14h, :duty(:rest)),
+    ])
+    expect run_command("shifts log --ready --drift 0") == CommandResult {
+      stdout: """
+        entry  began at the earliest  ended at the latest  driving  unknown  hours          break          span
+        1.1    unknown                unknown              0:00:00  0:00:00  unsure         unsure         unsure
+        1.3    unknown                unknown              3:00:00  0:00:00  within so far  within so far  within so far
+
+        Unknown time isn't rest, and may hold more driving.
+        Not ready: rested 0:00:00, with 10:00:00 to go.
+
+        """,
+    }
+  })
+}
+
+test "the ready line comes last, and follows the zone, the long rest and the trusted days" {
+  scenarios.run(main.main, autostart: false, () => {
+    write_file("/usr/share/zoneinfo/America/Chicago", zones.fixed("CST", -6h))
+    write_startup(1, [
+      (20s, :start("b1")),
+      (20s, clock("2027-03-01T08:00:00Z", 0s)),
+      (20s, :duty(:driving)),
+      (20s + 12h, :duty(:rest)),
+      (20s + 13h, :alive),
+    ])
+    write_startup(2, [
+      (20s, :start("b2")),
+      (20s, clock("2027-03-02T07:00:20Z", 0s)),
+      (20s, :duty(:driving)),
+      (20s + 2h, :duty(:rest)),
+      (20s + 3h, clock("2007-07-17T10:00:20Z", 0s)),
+      (20s + 5h, :alive),
+    ])
+    options = "--zone America/Chicago --long-rest 9h --trust-from 2027-01-01"
+    expect run_command("shifts log --ready --drift 0 {options}") == CommandResult {
+      exit_code: 3,
+      stdout: """
+        entry  began at the earliest    ended at the latest      driving   unknown   hours  break  span
+        1.1    2027-03-01 02:00:00 CST  2027-03-02 06:00:20 CST  14:00:00  10:00:20  over   over   unsure
+
+        Unknown time isn't rest, and may hold more driving.
+        Over on hours from 1.3 to 1.4: 12:00:00 or more
+        Over on break from 1.3 to 1.4: 12:00:00 or more
+        Not ready: rested 3:00:00, with 6:00:00 to go, until 2027-03-02 12:00:20 CST.
+
+        """,
+      stderr: "dutylog: 1 clock reading outside the trusted days is set aside: 2.5\n",
+    }
+  })
+}
+
+test "the ready line speaks of the end of the log, whichever days are listed" {
+  scenarios.run(main.main, autostart: false, () => {
+    write_startup(1, [
+      (20s, :start("b1")),
+      (20s, clock("2027-03-01T08:00:00Z", 0s)),
+      (20s, :duty(:driving)),
+      (20s + 6h, :duty(:rest)),
+      (20s + 26h, :duty(:driving)),
+      (20s + 33h, :duty(:rest)),
+      (20s + 43.5h, :alive),
+    ])
+    expect run_command("shifts log --ready --drift 0 --to 2027-03-01") == CommandResult {
+      stdout: """
+        entry  began at the earliest    ended at the latest      driving  unknown  hours   break   span
+        1.1    2027-03-01 08:00:00 UTC  2027-03-01 14:00:00 UTC  6:00:00  0:00:00  unsure  unsure  unsure
+
+        Unknown time isn't rest, and may hold more driving.
+        Ready: rested 10:30:00.
+
+        """,
+    }
+  })
+}
+
+test "no other command takes --ready" {
+  with_night(() => {
+    command = each("report", "timeline", "record", "drive", "rest")
+    shown = run_command("{command} log --ready")
+    expect shown.exit_code == 2 and shown.stdout == "" and shown.stderr.contains("--ready")
+  })
+}
+
+fn ready_line(options: Str = "") -> Text {
+  shown = run_command("shifts log --ready --drift 0 {options}")
+  "{shown.stdout.lines().last() else panic("nothing was printed")}"
+}
+
+const rest_from_midnight: List<(Duration, Event)> = [
+  (0s, :start("a")),
+  (0s, clock("2027-03-01T00:00:00Z", 0s)),
+  (0s, :duty(:rest)),
+]
+
+test "a night with the recorder off doesn't make the driver ready" {
+  scenarios.run(main.main, autostart: false, () => {
+    write_startup(1, rest_from_midnight + [(each(1h, 9h, 11h), :stop)])
+    morning: List<(Duration, Event)> = [
+      (20s, :start("b")),
+      (20s, clock("2027-03-01T12:00:00Z", 0s)),
+    ]
+    write_startup(2, morning)
+    expect ready_line()
+      == "Not ready: rested 0:00:00, with 10:00:00 to go, until 2027-03-01 22:00:00 UTC."
+
+    write_startup(2, morning + [(1m + 20s, :duty(:rest)), (2h + 1m + 20s, :alive)])
+    expect ready_line()
+      == "Not ready: rested 2:00:00, with 8:00:00 to go, until 2027-03-01 22:01:00 UTC."
+  })
+}
+
+test "nor does a sleep, a lapse, a lost entry or time with no duty given" {
+  scenarios.run(main.main, autostart: false, () => {
+    // A sleep is only timed to two seconds, and lost entries may hide one.
+    (gap, options, until) = each(
+      ("sleep", "", "19:00:02"),
+      ("loss", "", "19:00:02"),
+      ("lapse", "--lapse 8h", "19:00:00"),
+      ("no duty", "", "19:00:00"),
+    )
+    var events =
+      rest_from_midnight + [(8h, :alive), (9h, :alive), (9h, :duty(:rest)), (12h, :alive)]
+    if gap == "sleep" { events[4].1 = :resume }
+    if gap == "no duty" { events[2].1 = :alive }
+    write_startup(1, events)
+    if gap == "loss" {
+      write_file("log/000001.log", (read_file("log/000001.log") else "").replace(":5,", ":0,"))
+    }
+
+    expect ready_line(options)
+      == "Not ready: rested 3:00:00, with 7:00:00 to go, until 2027-03-01 {until} UTC."
+  })
+}

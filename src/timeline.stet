@@ -55,6 +55,7 @@ pub data Timeline {
   stretches: List<Stretch>,
   set_aside: List<Entry>,       // the clock readings that others contradict
   leaps: List<(Entry, Entry)>,  // neighbors among the readings in use that are over a year apart
+  last_given: Duty?,            // the last duty given, which may have no stretch
 }
 
 // Returns how much time really passed while the computer counted this many milliseconds.
@@ -218,7 +219,12 @@ pub fn Timeline.new(log: History, drift: Drift) -> Timeline {
   if windows.any(window => window.is_empty()) { panic("the readings that stand all agree") }
 
   leaps = trust.leaps(known).map(((first, second)) => (marks[first], marks[second]))
-  Timeline { stretches: join(log.legs, marks, windows, gaps), set_aside, leaps }
+  Timeline {
+    stretches: join(log.legs, marks, windows, gaps),
+    set_aside,
+    leaps,
+    last_given: log.last_given,
+  }
 }
 
 // Whether the duty wasn't given in the period, nor for this long before it, drift included.

@@ -109,6 +109,10 @@ test "a reading from years ago is set aside, and moves nothing" {
   expected = Timeline(trip.history(), trips.drift).stretches
 
   trip.facts[3].entry.event = :clock(Reading { earliest: 1000, latest: 2000 })
-  expect Timeline(trip.history(), trips.drift)
-    == Timeline { stretches: expected, set_aside: [trip.facts[3].entry], leaps: [] }
+  expect Timeline(trip.history(), trips.drift) == Timeline {
+    stretches: expected,
+    set_aside: [trip.facts[3].entry],
+    leaps: [],
+    last_given: :rest,
+  }
 }

@@ -3,6 +3,7 @@ import time { Date }
 import unicode
 import zone { Zone }
 import ./placement { Length, Window }
+import ./readiness { Readiness }
 import ./shifts
 import ./timeline { Stretch }
 import ./totals { Amount, Day }
@@ -226,4 +227,17 @@ pub fn shift_table(
   }
 
   unicode.format_table(rows, []) + unknown_note + excesses
+}
+
+// Rounds so that the driver never seems readier than they are.
+pub fn ready_line(state: Readiness, home: Zone) -> Text {
+  match state {
+    :ready(rested) => "Ready: rested {hours_text(rested.floor_div(1000))}.\n"
+    :not_yet(rested, to_go, until) => {
+      (done, left) = (hours_text(rested.floor_div(1000)), hours_text(to_go.ceil_div(1000)))
+      ending = if until is some(ms) { ", until {time_text(ms.ceil_div(1000), home)}" } else { "" }
+      "Not ready: rested {done}, with {left} to go{ending}.\n"
+    }
+    :no_rest => "Not ready: no rest has begun.\n"
+  }
 }
