@@ -994,3 +994,43 @@ test "nor does a sleep, a lapse, a lost entry or time with no duty given" {
       == "Not ready: rested 3:00:00, with 7:00:00 to go, until 2027-03-01 {until} UTC."
   })
 }
+
+test "the ready line is decided before it's rounded, and never in the driver's favor" {
+  scenarios.run(main.main, autostart: false, () => {
+    (rested, long_rest, amounts, until) = each(
+      (10h - 1ms, "10h", "9:59:59, with 0:00:01", "10:00:00"),
+      (10h, "10h1us", "10:00:00, with 0:00:01", "10:00:01"),
+      (1h + 500ms, "10h500ms", "1:00:00, with 9:00:00", "10:00:01"),
+      (10h + 499ms, "10h500ms", "10:00:00, with 0:00:01", "10:00:01"),
+    )
+    write_startup(1, rest_from_midnight + [(rested, :alive)])
+    expect ready_line("--long-rest {long_rest}")
+      == "Not ready: rested {amounts} to go, until 2027-03-01 {until} UTC."
+
+    write_startup(1, rest_from_midnight + [(10h + 500ms, :alive)])
+    expect ready_line("--long-rest {long_rest}") == "Ready: rested 10:00:00."
+  })
+}
+
+test "no rest has begun if driving was given last, even before a power cut, or no duty ever was" {
+  scenarios.run(main.main, autostart: false, () => {
+    has_duties = each(true, false)
+    duties = rest_from_midnight + [(11h, :duty(:driving))]
+    write_startup(1, if has_duties { duties } else { [(0s, :start("a")), (11h, :alive)] })
+    expect ready_line() == "Not ready: no rest has begun."
+
+    write_startup(2, [(0s, :start("b")), (11h, :alive)])
+    expect ready_line() == "Not ready: no rest has begun."
+  })
+}
+
+test "a rest has begun as soon as it's given, and driving of no length starts it afresh" {
+  scenarios.run(main.main, autostart: false, () => {
+    write_startup(1, [(1h, :duty(:rest))])
+    expect ready_line() == "Not ready: rested 0:00:00, with 10:00:00 to go."
+
+    write_startup(1, rest_from_midnight + [(11h, :duty(:driving)), (11h, :duty(:rest))])
+    expect ready_line()
+      == "Not ready: rested 0:00:00, with 10:00:00 to go, until 2027-03-01 21:00:00 UTC."
+  })
+}

@@ -399,3 +399,63 @@ test "each printed shift is true, however the unknown time was really spent" (
     }
   })
 }
+
+test "--ready only adds its line, which is the same whichever days are listed" (
+  turns: List<Turn>,
+  minutes: LapseMinutes?,
+) {
+  trip = Trip(turns.flat_map(turn => turn.steps()), minutes.map(count => 1m * count))
+  with_log(trip, () => {
+    line = run_in_office("shifts --ready", trip.lapse).stdout.lines().last() else ""
+    for days in ["", " --to 2027-01-14", " --from 2027-01-16"] {
+      usual = run_in_office("shifts{days}", trip.lapse)
+      expect run_in_office("shifts --ready{days}", trip.lapse)
+        == CommandResult { ..usual, stdout: "{usual.stdout}{line}\n" }
+    }
+  })
+}
+
+test "the ready line shows the rest that ends the timeline, and that rest really happened" (
+  turns: List<Turn>,
+  minutes: LapseMinutes?,
+) {
+  trip = Trip(turns.flat_map(turn => turn.steps()), minutes.map(count => 1m * count))
+  with_log(trip, () => {
+    shown = run_in_office("shifts --ready --long-rest 100m", trip.lapse)
+    line = shown.stdout.lines().last() else ""
+    last_duty = trip.survivors().last_where(fact => fact.entry.event is :duty(_))
+    if last_duty?.entry.event != :duty(:rest) {
+      expect line == "Not ready: no rest has begun."
+      return
+    }
+
+    timeline = rows_of(run_in_office("timeline", trip.lapse))
+    length = if timeline.last_items(2) is [row, _] and row[3] == "rest" {
+      row[4]
+    } else {
+      "0:00:00"
+    }
+
+    least = length.cut(' ').0
+    rested = hours_in(least)
+    end = trip.facts[trip.facts.size - 1].at
+    is_misled = trip.misleads(set_aside(shown))
+    expect is_misled or trip.recorded(:rest, end - rested, end) == rested
+    if rested >= 100m.ms() {
+      expect line == "Ready: rested {least}."
+      return
+    }
+
+    amount = line.strip_prefix("Not ready: rested {least}, with ") else panic("wrong line: {line}")
+    to_go = hours_in(amount.cut(' ').0)
+    expect to_go == 100m.ms() - rested
+
+    // The timeline's latest time and the time to go are each rounded up, and `until` only once.
+    until = line.cut_text(" to go, until ").1.map(text => text.trim_suffix("."))
+    if timeline.last() is some(last) and time_in(last[2]) is some(now) {
+      expect time_in(until else "unknown") is some(ms) and now + to_go - 1000 <= ms <= now + to_go
+    } else {
+      expect line.ends_with(" to go.")
+    }
+  })
+}

@@ -24,11 +24,13 @@ test "any entries at all can be shown" (
 ) {
   var log = History(first)
   for entry in others { log.add(entry) }
-  stretches = Timeline(log, drift).stretches
+  placed = Timeline(log, drift)
+  stretches = placed.stretches
   expect timeline_table(stretches, Zone.new_utc()).lines().size > stretches.size
   expect not daily_table(stretches, Zone.new_utc(), day, day).lines()[1][10..].has('-')
   expect shift_table(stretches, Zone.new_utc(), day, none, rule.pause, [rule])
     .contains(unknown_note)
+  expect ready_line(readiness.judge(placed, rule.pause), Zone.new_utc()).lines().size == 1
 }
 
 test "a time after the year 9999 isn't shown as an earlier one" {

@@ -86,6 +86,11 @@ excesses = [f"Over on break from {n}.2 to {n}.3242: 8:59:57 or more" for n in ra
 excesses[WRONG_DAY] = excesses[WRONG_DAY].replace("8:59:57", "8:59:56")
 assert lines[DAYS + 3:] == excesses
 
+# The last day ends in 13 hours of rest, each end of which is known to just over a second.
+ready = run_report("--ready", view="shifts")
+assert ready.stderr == shifts.stderr
+assert ready.stdout == shifts.stdout + "Ready: rested 12:59:57.\n", ready.stdout[-100:]
+
 # If no rest is long enough, the whole log is one shift.
 lines = run_report("--long-rest", "20h", view="shifts").stdout.splitlines()
 assert lines[1].split()[-3:] == ["over", "over", "over"] and lines[2] == "", lines[:3]
