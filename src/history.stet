@@ -55,6 +55,7 @@ pub type History {
 }
   claim @entries.first() == @first and @entries.last() == @mark(@legs.size)
   claim every leg in @legs { @entries.has(leg.end) }
+  claim @last_given == truth.last_given(@entries)
 
   // Driving and rest only cover time that the recorder counted, within one startup.
   claim every i, leg in @legs {

@@ -1,12 +1,33 @@
 // Says whether the driver has had a long rest by the end of the log. All numbers are in
 // milliseconds.
+import ./history { History }
 import ./shifts
-import ./timeline { Timeline }
+import ./timeline { Drift, Stretch, Timeline }
+import ./truth { Period, World }
 
 // `until` is none if the log's last entry has no latest time.
 pub type Readiness = ready(rested: Int) | not_yet(rested: Int, to_go: Int, until: Int?) | no_rest
 
 pub fn judge(placed: Timeline, long_rest: Duration) -> Readiness {
+  require long_rest > 0s
+  claim (result is :no_rest) == (placed.last_given is not some(:rest))
+
+  // The driver is ready just if they're still resting, in what the shifts take for a long rest.
+  claim (result is :ready(_))
+    == (placed.last_given is some(:rest)
+      and placed.stretches.last() is some(stretch)
+      and shifts.is_rest_of(stretch, long_rest))
+
+  // What's to go is the rest of the long rest, counted from the last entry's latest time.
+  claim if result is :not_yet(done, left, until) {
+    0 <= (done + left) * 1000 - long_rest.micros() < 1000
+      and if placed.stretches.last()?.end.latest is some(now) {
+        until is some(then) and then == now + left
+      } else {
+        until is none
+      }
+  }
+
   if placed.last_given is not some(:rest) { return :no_rest }
 
   // Unknown time isn't rest, and may hold driving, so no rest from before it counts either.
@@ -16,4 +37,72 @@ pub fn judge(placed: Timeline, long_rest: Duration) -> Readiness {
 
   to_go = long_rest.micros().ceil_div(1000) - rested
   :not_yet(rested, to_go, last?.end.latest.map(now => now + to_go))
+}
+
+// Whether all of this much time, up to the log's last entry, was recorded as rest.
+spec fn ends_in_rest(world: World, log: History, ms: Int) -> Bool {
+  end = world.time_of(log.last())
+  ms >= 0 and every period: Period {
+    if period.start == end - ms and period.end == end {
+      world.recorded(log.entries, log.lapse, :rest, period) == ms
+    }
+  }
+}
+
+// A period inside the last stretch holds no time from an earlier one.
+proof fn only_the_last_counts(world: World, stretches: [Stretch], period: Period) {
+  require every stretch in stretches { stretch.is_true(world) }
+  require every i in 1..stretches.size { stretches[i - 1].to == stretches[i].from }
+  require if stretches.last() is some(last) { world.time_of(last.from) <= period.start }
+  claim timeline.spent(world, stretches, :rest, period)
+    == if stretches.last() is some(last) and last.status is :rest {
+      world.overlap(last.from, last.to, period)
+    } else {
+      0
+    }
+
+  if stretches.size > 0 {
+    only_the_last_counts(world, stretches[..stretches.size - 1], period)
+  }
+}
+
+// From a log's entries to the answer: a driver who was last said to be driving is never ready.
+pub proof fn driving_is_never_ready(log: History, drift: Drift, long_rest: Duration) {
+  require long_rest > 0s and truth.last_given(log.entries) is some(:driving)
+  claim if Timeline(log, drift) returns placed and judge(placed, long_rest) returns state {
+    state is :no_rest
+  }
+}
+
+// No unknown time is ever called rested, and nobody is sent off on less than a long rest.
+pub proof fn rest_really_happened(world: World, log: History, drift: Drift, long_rest: Duration) {
+  require long_rest > 0s and world.drift == drift
+  claim if Timeline(log, drift) returns placed
+      and placed.is_about(world, log)
+      and judge(placed, long_rest) returns state {
+    match state {
+      :ready(rested) => ends_in_rest(world, log, rested) and rested * 1000 >= long_rest.micros()
+      :not_yet(rested, _, until) => ends_in_rest(world, log, rested)
+        and if until is some(then) {
+          (then - (world.time_of(log.last()) - rested)) * 1000 >= long_rest.micros()
+        }
+      :no_rest => true
+    }
+  }
+
+  if Timeline(log, drift) returns placed and placed.is_about(world, log) {
+    prove every period: Period {
+      if period.end == world.time_of(log.last())
+          and (placed.stretches.last()?.length.shortest else 0) >= period.end - period.start {
+        world.recorded(log.entries, log.lapse, :rest, period)
+          == if placed.stretches.last()?.status is some(:rest) {
+            period.end - period.start
+          } else {
+            0
+          }
+      }
+    } by {
+      only_the_last_counts(world, placed.stretches, period)
+    }
+  }
 }

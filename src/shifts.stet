@@ -6,7 +6,7 @@ import ./truth { World }
 // The positions of a run of stretches. It goes up to `end`, and doesn't include it.
 pub data Shift { start: Size, end: Size } where start < end
 
-spec fn is_rest_of(stretch: Stretch, least: Duration) -> Bool {
+pub spec fn is_rest_of(stretch: Stretch, least: Duration) -> Bool {
   stretch.status is :rest and stretch.length.shortest * 1000 >= least.micros()
 }
 

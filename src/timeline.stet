@@ -172,6 +172,7 @@ pub fn Timeline.new(log: History, drift: Drift) -> Timeline {
 
   // The stretches cover the whole log in its order, whatever any clock said.
   claim run_between(result.stretches, log.first, log.last())
+  claim result.last_given == truth.last_given(log.entries)
 
   // Any moment is shown as driving or rest just if the recorder was on, had been told so, and the
   // duty hadn't lapsed.

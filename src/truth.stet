@@ -84,6 +84,12 @@ pub spec fn duty_at_end(log: [Entry]) -> Duty? {
   if earlier.last() is some(before) and was_on(before, last) { duty_at_end(earlier) } else { none }
 }
 
+// The duty that was last given, whatever has happened since.
+pub spec fn last_given(log: [Entry]) -> Duty? {
+  last = log.last() else return none
+  if last.event is :duty(given) { given } else { last_given(log[..log.size - 1]) }
+}
+
 // The elapsed time of the entry that last gave a duty, or 0 if none did.
 pub spec fn given_at(log: [Entry]) -> Int {
   last = log.last() else return 0
