@@ -82,6 +82,20 @@ Those are the defaults. Each has to be more than zero, and `--break` can't be lo
 
 Drift is allowed for, so a rest that the truck counted as just ten hours may not be a long rest.
 
+## When the driver may set off again
+
+`dutylog shifts log --ready` adds one line, last of all, in one of these forms:
+
+    Ready: rested 10:30:00.
+    Not ready: rested 6:00:00, with 4:00:00 to go, until 2027-03-02 02:00:00 UTC.
+    Not ready: no rest has begun.
+
+The driver is ready if the log ends in a rest that has surely lasted as long as `--long-rest`. If not, `until` is the last entry's latest time plus what's to go, and is left out if that entry has no latest time. The third form is for a log whose last duty given is driving, or that has no duty at all. `--from` and `--to` don't change the line, and it doesn't change the exit code.
+
+**The line is only as fresh as the office's copy of the log.** It speaks of the last entry, and the driver may have driven since.
+
+**Unknown time starts the count afresh,** since it isn't rest and may hold driving. After a power cut, a restart, a sleep, lost entries or a lapse, only the time since `rest` was given again counts. So leave the recorder on through a rest.
+
 ## What's proved
 
 On the truck:
@@ -100,6 +114,8 @@ In the office, from the entries that were read, whichever others were lost, and 
 - Every stretch but a long rest is in exactly one shift. Only long rests divide the shifts, and they keep their recorded order. The driving and the unknown time of a run of stretches lie within its totals.
 - If a shift is `over`, each piece that's named really measured at least its amount, which exceeds the limit, and had no room for a pause, however the unknown time was spent.
 - If a shift is `within`, it really kept the limit, even if all of its unknown time was driving, and whatever happened before or after the log. `within so far` says the same up to the log's last entry.
+- A driver whose last duty given is driving is never called ready. One is called ready exactly when the last duty given is rest and the last stretch is a long rest.
+- All of the time that `--ready` calls rested, up to the log's last entry, was recorded as rest, so none of it is unknown time. If the driver is ready, it really lasted as long as `--long-rest`. If not, it will have by `until`, so long as it goes on. Rounding these and writing the line is only tested.
 - Given the readings in use, the search for neighbors over 366 days apart finds all of them and no others. Passing it those readings, and printing its warnings, is only tested.
 - A time or an amount is rounded outward to whole seconds, and an amount is written as the right hours, minutes and seconds.
 
@@ -112,6 +128,7 @@ Those proofs begin once the files have been read, and end at the cells of the ta
 - Reading files in order, skipping damage and warning of it, where a day begins and which days are listed, writing dates, and putting each cell in its place are tested. Generated trips are saved to a simulated disk, and what the commands print is read back and compared with what really happened. They have power cuts, clean stops, inexact sleep, wrong readings, lost and damaged entries, and missing startups.
 - Turning `--trust-from` and `--trust-to` into times, counting the readings outside them, and passing the options on are tested. Generated trips are printed with trusted days and with lapses. Others have a receiver that's years out for some boots and right for others, and each day has to be true unless the office is warned.
 - That a verdict is `unsure` only when it should be, and that every piece that's over is named with its full amount, are tested against a slow model. Giving each column its options, choosing shifts by `--from` and `--to`, and filling in their rows and lines are tested on examples. The verdicts printed for generated trips are compared with what a driver really did, who drove, rested and worked in the unknown time.
+- That `--ready` only adds its line, whichever days are listed, and that the line shows the whole of the rest that ends the timeline, are tested on generated trips. Its rounding and its wording are tested on examples too.
 - Choosing which readings to outvote is tested against comparing every pair. Every report and timeline also checks that the readings it uses can all be true, and would stop if they couldn't.
 - How narrow the bounds are is tested on examples that were worked out by hand.
 - The socket and signals are tested on a simulated kernel and a real one. Sleep is only tested on a simulated one.
