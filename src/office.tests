@@ -1034,3 +1034,14 @@ test "a rest has begun as soon as it's given, and driving of no length starts it
       == "Not ready: rested 0:00:00, with 10:00:00 to go, until 2027-03-01 21:00:00 UTC."
   })
 }
+
+test "a log that ends in unknown time has no rest to count, however long that time is" {
+  scenarios.run(main.main, autostart: false, () => {
+    write_startup(1, rest_from_midnight + [(1h, :alive), (12h, :alive)])
+    expect ready_line("--lapse 1h")
+      == "Not ready: rested 0:00:00, with 10:00:00 to go, until 2027-03-01 22:00:00 UTC."
+
+    write_startup(2, [(11h, :start("b"))])
+    expect ready_line() == "Not ready: rested 0:00:00, with 10:00:00 to go."
+  })
+}
