@@ -100,26 +100,29 @@ The driver is ready if the log ends in a rest that has surely lasted as long as 
 
 On the truck:
 - The program can only add to a file, and never rewrites or removes one. It never reads the computer's date.
-- A request is only judged saved once its entry has been written and synced, and the reply names that entry. Getting the reply to the caller is only tested.
-- A check saves an absence if it finds half a second of sleep, or that the last check was over 20 seconds ago. It finds sleep by comparing a clock that counts it with one that doesn't. No other entry vouches for time after the last check. That the recorder only notes a check when it makes one is only tested.
-- A clock reading is rounded outward to milliseconds. If it was true when it was sent, it's true once it has been moved on to its entry's time. Deciding whether it waited through a sleep is only tested.
+- The recorder only counts a request as saved once its entry has been written and synced, and its answer names that entry. Getting the request to the recorder and the answer back, and that the written line reads back as the same entry, are only tested.
+- The recorder saves that it was off whenever it checks and finds half a second of sleep, or over 20 seconds since its last check. No other entry covers time after the last check. That it only counts the checks that it really made is only tested.
+- A clock reading is rounded outward to milliseconds. If it was true when it was sent, it's still true as saved, even if it had to wait. Deciding whether it waited through a sleep is only tested.
 
-In the office, from the entries that were read, whichever others were lost, and with any options:
-- A reading is taken for a heartbeat exactly when it has no moment in the trusted days. So neither the vote nor any time that's shown can depend on what it said. The proofs below take it as that heartbeat.
+In the office, the proofs go by the entries that could be read. **They take the dashboard's word for what was driving and what was rest.** Where they say what really happened, they also need the readings in use to be true, and `--drift` to be large enough.
+- A reading is ignored for its date exactly when it lies wholly outside the trusted days. It then counts as a heartbeat, so what it said can't affect the vote or any time that's shown.
 - The stretches cover the log in its recorded order, and each ends as the next begins.
-- Time counts as driving or rest exactly when that duty was given, and the log shows no restart, sleep, lost entry or step back in elapsed time since. With `--lapse`, the entry that ends that time also has to be within the lapse of the one that last gave the duty.
+- Time counts as driving or rest exactly when that was the last duty given, and the log shows no restart, sleep, lost entry or step back in elapsed time since. With `--lapse`, it only counts up to the last entry that's within the lapse.
 - With `--lapse`, once a duty hasn't been given for that long, plus the drift, no more real time is credited to it until it's given again.
 - Each stretch really began, ended and lasted within its bounds.
-- Each day's recorded driving, recorded rest and unknown time lie within its totals, and the driving that has no earliest or no latest time lies within the note's total.
-- Every stretch but a long rest is in exactly one shift. Only long rests divide the shifts, and they keep their recorded order. The driving and the unknown time of a run of stretches lie within its totals.
-- If a shift is `over`, each piece that's named really measured at least its amount, which exceeds the limit, and had no room for a pause, however the unknown time was spent.
+- Each day's recorded driving, recorded rest and unknown time lie within its totals. Driving that no reading can date lies within the total below the report.
+- Every stretch but a long rest is in exactly one shift. Only long rests divide the shifts, and they keep their recorded order. A shift's driving and unknown time lie within its totals.
+- If a shift is `over`, the driving or the span in each `Over on` line really exceeded the limit, and came to at least the amount given. It had no room for a pause, however the unknown time was spent.
 - If a shift is `within`, it really kept the limit, even if all of its unknown time was driving, and whatever happened before or after the log. `within so far` says the same up to the log's last entry.
-- A driver whose last duty given is driving is never called ready. One is called ready exactly when the last duty given is rest and the last stretch is a long rest.
-- All of the time that `--ready` calls rested, up to the log's last entry, was recorded as rest, so none of it is unknown time. If the driver is ready, it really lasted as long as `--long-rest`. If not, it will have by `until`, so long as it goes on. Rounding these and writing the line is only tested.
-- Given the readings in use, the search for neighbors over 366 days apart finds all of them and no others. Passing it those readings, and printing its warnings, is only tested.
-- A time or an amount is rounded outward to whole seconds, and an amount is written as the right hours, minutes and seconds.
+- A driver whose last duty given is driving is never called ready. That's proved of the last duty that could be read, so **if a `drive` at the very end of the log is damaged or cut off, the driver can be called ready with no warning.**
+- A driver is called ready exactly when that last duty is rest and the last stretch is a long rest.
+- All of the time that `--ready` calls rested, up to the log's last entry, was recorded as rest, so none of it is unknown time. If the driver is ready, the rest really lasted as long as `--long-rest`. If not, `until` is never too early for a driver who rests from the last entry on.
+- The search for neighboring readings over 366 days apart finds all of them and no others. Giving it the readings in use, and printing its warnings, is only tested.
+- In the tables, a time or an amount is rounded outward to whole seconds, and an amount is written as the right hours, minutes and seconds.
 
-Those proofs begin once the files have been read, and end at the cells of the tables. They say that the bounds and verdicts are true, but not that the bounds are narrow, nor when a verdict is `unsure`, nor that a run finishes. Only two steps are proved to be as narrow as they can be, to a millisecond: allowing for drift, and placing entries between readings.
+Those proofs cover working out the answers. The steps on either side are only tested: reading the files, passing on the options, finding where a day begins, choosing the days and shifts to list, putting each number and verdict in its cell, writing dates, and rounding and wording the `--ready` line.
+
+They say that the bounds and verdicts are true, but an answer could be too cautious and still be true. So it's only tested that the bounds are narrow, that good readings survive the vote, that an unbroken rest is found whole, and that a verdict is `unsure` only when it has to be. Just two steps are proved to be as narrow as they can be, to a millisecond: allowing for drift, and placing entries between readings. Nothing is proved of how long a run takes, or that it finishes.
 
 ## What's only tested or checked
 
@@ -139,4 +142,5 @@ src/truth.stet says what the proofs assume of time, and a test checks that the g
 - A reading that isn't set aside is as accurate as it says, counting the time that its command takes to start.
 - Elapsed time is within `--drift` of real time, and within two more seconds where the recorder was off or entries are lost. Time is counted in whole milliseconds, so a bound can be out by a fraction of one for each boot.
 - The kernel counts sleep in the time since boot. A sleep that it measures as under half a second is taken for waking time.
+- The dashboard reports every change of duty. Driving that it never reports counts as the rest before it, even for `within` and `Ready`, unless `--lapse` cuts that off.
 - Each boot has its own ID, and the disk honors a sync. The checksums catch damage, but not forgery.
