@@ -1045,3 +1045,64 @@ test "a log that ends in unknown time has no rest to count, however long that ti
     expect ready_line() == "Not ready: rested 0:00:00, with 10:00:00 to go."
   })
 }
+
+test "a damaged last line or an empty newest file may hide a drive, so the driver isn't ready" {
+  scenarios.run(main.main, autostart: false, () => {
+    rested = rest_from_midnight + [(11h, :alive)]
+    if each(true, false) {
+      write_startup(1, rested + [(11h, :duty(:driving))])
+      saved = read_file("log/000001.log") else panic("it was just written")
+      write_file("log/000001.log", saved.replace("driving", "drivinG"))
+    } else {
+      write_startup(1, rested)
+      write_file("log/000002.log", "")
+    }
+
+    expect run_command("shifts log --ready --drift 0") == CommandResult {
+      stdout: """
+        entry  began at the earliest    ended at the latest      driving  unknown  hours   break   span
+        1.1    2027-03-01 00:00:00 UTC  2027-03-01 00:00:00 UTC  0:00:00  0:00:00  unsure  unsure  unsure
+
+        Unknown time isn't rest, and may hold more driving.
+        Not ready: the end of the log can't be read.
+
+        """,
+    }
+  })
+}
+
+test "a torn line in an older file isn't the end of the log" {
+  scenarios.run(main.main, autostart: false, () => {
+    write_startup(1, [
+      (0s, :start("b1")),
+      (0s, clock("2027-03-01T00:00:00Z", 0s)),
+      (0s, :duty(:driving)),
+      (5h, :alive),
+    ])
+    saved = read_file("log/000001.log") else panic("it was just written")
+    write_file("log/000001.log", saved + `1c2d3e4f {"startup":1,"numb`)
+    write_startup(2, [
+      (0s, :start("b2")),
+      (0s, clock("2027-03-01T06:00:00Z", 0s)),
+      (1m, :duty(:rest)),
+    ])
+    expect run_command("shifts log --ready --drift 0") == CommandResult {
+      stdout: """
+        entry  began at the earliest    ended at the latest      driving  unknown  hours   break   span
+        1.1    2027-03-01 00:00:00 UTC  2027-03-01 06:01:00 UTC  5:00:00  1:01:00  unsure  unsure  unsure
+
+        Unknown time isn't rest, and may hold more driving.
+        Not ready: rested 0:00:00, with 10:00:00 to go, until 2027-03-01 16:01:00 UTC.
+
+        """,
+    }
+  })
+}
+
+test "a log with no entries fails, even with --ready" {
+  scenarios.run(main.main, autostart: false, () => {
+    write_file("log/000001.log", each("", "junk\n"))
+    expect run_command("shifts log --ready")
+      == CommandResult { exit_code: 1, stderr: "dutylog: there are no entries in log\n" }
+  })
+}
