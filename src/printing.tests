@@ -1,7 +1,7 @@
 // These tests put a simulated trip on a disk, run the office's commands on it, and read what they
 // print back into numbers. They cover the steps on either side of the proofs.
 import time
-import server/scenarios { CommandResult, run_command, write_file }
+import server/scenarios { CommandResult, read_file_bytes, run_command, write_file }
 import ./entries { Duty }
 import ./logs
 import ./main
@@ -457,5 +457,53 @@ test "the ready line shows the rest that ends the timeline, and that rest really
     } else {
       expect line.ends_with(" to go.")
     }
+  })
+}
+
+// A count of bytes from the end of a file, which reaches over its last few lines.
+type Back = Int where 1 <= it <= 300
+
+// What may befall the end of a log.
+type Harm =
+  | change_byte(Back, u8)
+  | cut(Back)
+  | add_bytes(List<u8>)
+  | add_blank_line
+  | repeat_line
+  | add_file(List<u8>)
+
+// Harms the saved log, and returns whether it still ends in a line as the recorder saved it.
+fn Harm.befall(self, trip: Trip) -> Bool {
+  newest = trip.facts[trip.facts.size - 1].entry
+  name = "log/{logs.file_name(newest.startup)}"
+  var bytes = read_file_bytes(name) else panic("the newest entry survives")
+  match self {
+    :change_byte(back, byte) => bytes[max(bytes.size - back, 0)] = byte
+    :cut(back) => bytes.truncate(max(bytes.size - back, 0))
+    :add_bytes(more) => bytes.extend(more)
+    :add_blank_line => bytes.push('\n')
+    :repeat_line => bytes.extend("{newest.line()}\n")
+    :add_file(contents) => write_file("log/{logs.file_name(newest.startup + 1)}", contents)
+  }
+
+  write_file(name, bytes)
+  if self is :repeat_line | :add_file(_) { return false }
+  trip.facts.any(fact => {
+    ["", "\n", "\r\n"].any(end => concat(["\n", bytes]).ends_with("\n{fact.entry.line()}{end}"))
+  })
+}
+
+test "whatever harms the end of the log, the ready line says so just if it can't be read" (
+  turns: List<Turn>,
+  harm: Harm,
+) {
+  opening: List<Step> = [:restart(0), :change(:rest), :go_on(330), :go_on(330), :go_on(0)]
+  trip = Trip(opening + turns.flat_map(turn => turn.steps()))
+  with_log(trip, () => {
+    is_readable = harm.befall(trip)
+    (shown, usual) = (run_in_office("shifts --ready"), run_in_office("shifts"))
+    line = shown.stdout.lines().last() else ""
+    expect (line == "Not ready: the end of the log can't be read.") != is_readable
+    expect shown == CommandResult { ..usual, stdout: "{usual.stdout}{line}\n" }
   })
 }
