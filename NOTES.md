@@ -19,6 +19,7 @@
 11. `--ready` only adds its line. The rest of the output, the warnings and the exit code are the same without it.
 12. A driver whose last duty given is driving is never called ready.
 13. If the readings in use are true, the time that `--ready` calls rested was all recorded as rest, with no break, up to the log's last entry.
+14. Nobody is called ready when the end of the log can't be read.
 
 ## Other rules
 - A log is one driver's, on one computer.
@@ -53,4 +54,5 @@
 - The time after the log's last entry is in no shift, and `within so far` says nothing of it.
 - A limit or a pause of zero or less is a wrong command line. So is a `--break` that's longer than `--long-rest`, even if one of them is the default, and that error names both. Of several faults, the error names the first.
 - For `--ready`, the last duty given is the last one among the entries that survive, even if it has lapsed or the recorder has been off since. If that's rest but the log ends in unknown time, the driver has `rested 0:00:00`, and `until` supposes that a rest began at the last entry.
+- For `--ready`, even a blank or repeated line after the newest file's last good entry makes the end unreadable. A good entry that only lacks its line break doesn't.
 - `--ready` goes by the rest's shortest length, and compares it with `--long-rest` before any rounding. It then rounds the time rested down to whole seconds, and what's to go and `until` up.

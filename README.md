@@ -89,10 +89,13 @@ Drift is allowed for, so a rest that the truck counted as just ten hours may not
     Ready: rested 10:30:00.
     Not ready: rested 6:00:00, with 4:00:00 to go, until 2027-03-02 02:00:00 UTC.
     Not ready: no rest has begun.
+    Not ready: the end of the log can't be read.
 
-The driver is ready if the log ends in a rest that has surely lasted as long as `--long-rest`. If not, `until` is the last entry's latest time plus what's to go, and is left out if that entry has no latest time. The third form is for a log whose last duty given is driving, or that has no duty at all. `--from` and `--to` don't change the line, and it doesn't change the exit code.
+The driver is ready if the log ends in a rest that has surely lasted as long as `--long-rest`. If not, `until` is the last entry's latest time plus what's to go, and is left out if that entry has no latest time. The third form is for a log whose last duty given is driving, or that has no duty at all.
 
-**The line is only as fresh as the office's copy of the log.** It speaks of the last entry, and the driver may have driven since.
+The last form comes ahead of all the others. It's for a newest file that has no good entry, or has anything after its last good entry's line, since that may have been a `drive`. `--from` and `--to` don't change the line, and it doesn't change the exit code.
+
+**The line is only as fresh as the office's copy of the log.** It speaks of the last entry, and the driver may have driven since. **A copy that's cut between two lines, or that lacks its newest file, goes unnoticed.**
 
 **Unknown time starts the count afresh,** since it isn't rest and may hold driving. After a power cut, a restart, a sleep, lost entries or a lapse, only the time since `rest` was given again counts. So leave the recorder on through a rest.
 
@@ -114,8 +117,8 @@ In the office, the proofs go by the entries that could be read. **They take the 
 - Every stretch but a long rest is in exactly one shift. Only long rests divide the shifts, and they keep their recorded order. A shift's driving and unknown time lie within its totals.
 - If a shift is `over`, the driving or the span in each `Over on` line really exceeded the limit, and came to at least the amount given. It had no room for a pause, however the unknown time was spent.
 - If a shift is `within`, it really kept the limit, even if all of its unknown time was driving, and whatever happened before or after the log. `within so far` says the same up to the log's last entry.
-- A driver whose last duty given is driving is never called ready. That's proved of the last duty that could be read, so **if a `drive` at the very end of the log is damaged or cut off, the driver can be called ready with no warning.**
-- A driver is called ready exactly when that last duty is rest and the last stretch is a long rest.
+- A driver whose last duty given is driving is never called ready. That's proved of the last duty that could be read. Nor is anyone called ready once the end of the log is found to be unreadable. Finding that is only tested.
+- A driver is called ready exactly when the end was found readable, that last duty is rest, and the last stretch is a long rest.
 - All of the time that `--ready` calls rested, up to the log's last entry, was recorded as rest, so none of it is unknown time. If the driver is ready, the rest really lasted as long as `--long-rest`. If not, `until` is never too early for a driver who rests from the last entry on.
 - The search for neighboring readings over 366 days apart finds all of them and no others. Giving it the readings in use, and printing its warnings, is only tested.
 - In the tables, a time or an amount is rounded outward to whole seconds, and an amount is written as the right hours, minutes and seconds.
@@ -131,7 +134,7 @@ They say that the bounds and verdicts are true, but an answer could be too cauti
 - Reading files in order, skipping damage and warning of it, where a day begins and which days are listed, writing dates, and putting each cell in its place are tested. Generated trips are saved to a simulated disk, and what the commands print is read back and compared with what really happened. They have power cuts, clean stops, inexact sleep, wrong readings, lost and damaged entries, and missing startups.
 - Turning `--trust-from` and `--trust-to` into times, counting the readings outside them, and passing the options on are tested. Generated trips are printed with trusted days and with lapses. Others have a receiver that's years out for some boots and right for others, and each day has to be true unless the office is warned.
 - That a verdict is `unsure` only when it should be, and that every piece that's over is named with its full amount, are tested against a slow model. Giving each column its options, choosing shifts by `--from` and `--to`, and filling in their rows and lines are tested on examples. The verdicts printed for generated trips are compared with what a driver really did, who drove, rested and worked in the unknown time.
-- That `--ready` only adds its line, whichever days are listed, and that the line shows the whole of the rest that ends the timeline, are tested on generated trips. Its rounding and its wording are tested on examples too.
+- That `--ready` only adds its line, whichever days are listed, and that the line shows the whole of the rest that ends the timeline, are tested on generated trips. So is noticing an unreadable end, with bytes changed, cut and added. The line's rounding and wording are tested on examples too.
 - Choosing which readings to outvote is tested against comparing every pair. Every report and timeline also checks that the readings it uses can all be true, and would stop if they couldn't.
 - How narrow the bounds are is tested on examples that were worked out by hand.
 - The socket and signals are tested on a simulated kernel and a real one. Sleep is only tested on a simulated one.

@@ -63,6 +63,7 @@ pub type Contents {
   pub readonly history: History? = none,  // none if there are no entries
   pub readonly flaws: List<Flaw> = [],
   pub readonly distrusted: Distrusted? = none,
+  pub readonly is_end_readable: Bool = false,  // whether the newest file ends in a good entry
 }
   // A reading outside the trusted days never gets as far as the vote or the timeline.
   claim if @history is some(log) {
@@ -88,22 +89,25 @@ fn Contents.add(edit self, entry: Entry) {
 }
 
 fn Contents.read_startup(edit self, folder: Path, startup: Serial, is_newest: Bool) {
-  var last_number = 0, skipped_bytes = 0, is_damaged = false
+  var last_number = 0, skipped_bytes = 0, is_damaged = false, ends_in_entry = false
   io.open("{folder}/{file_name(startup)}").into_reader().each_line(line => {
     if entries.parse(line) is some(entry)
         and entry.startup == startup
         and entry.number > last_number {
       if skipped_bytes > 0 or entry.number - 1 != last_number { is_damaged = true }
       last_number = entry.number
+      ends_in_entry = true
       @add(entry)
     } else {
       skipped_bytes += line.size + 1
+      ends_in_entry = false
     }
   })
 
   // An empty file is used again, so one that has a later one after it has lost what it held.
   is_emptied = last_number == 0 and skipped_bytes == 0 and not is_newest
   if is_damaged or is_emptied or skipped_bytes > max_torn_bytes { @flaws.push(:damaged(startup)) }
+  if is_newest { @is_end_readable = ends_in_entry }
 }
 
 // Reads every entry that's whole. This takes no lock, so that it never holds the recorder up.

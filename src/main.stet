@@ -165,7 +165,11 @@ fn warn_of_leap(first: Entry, second: Entry) {
 }
 
 // Prints a view of the log, and warns of whatever is left out or in doubt. Returns the exit code.
-fn show(log: cli.File, options: OfficeOptions, view: fn(Timeline, Zone) -> Text) -> u8 {
+fn show(
+  log: cli.File,
+  options: OfficeOptions,
+  view: fn(logs.Contents, Timeline, Zone) -> Text,
+) -> u8 {
   home = zone_named(options.zone)
   contents = logs.read(log.path(), options.trusted_days(home), options.lapse)
   history = contents.history else fail error.other("there are no entries in {log}")
@@ -179,7 +183,7 @@ fn show(log: cli.File, options: OfficeOptions, view: fn(Timeline, Zone) -> Text)
 
   for (first, second) in placed.leaps { warn_of_leap(first, second) }
 
-  io.with_stdout(add => add(view(placed, home)))
+  io.with_stdout(add => add(view(contents, placed, home)))
   is_sound = contents.flaws.is_empty()
     and contents.distrusted is none
     and placed.set_aside.is_empty()
@@ -198,20 +202,21 @@ fn run(command: Command) -> u8 {
       tell(log, :clock(reading))
     }
     :timeline(log, options) =>
-      return show(log, options, (placed, home) => views.timeline_table(placed.stretches, home))
+      return show(log, options, (_, placed, home) => views.timeline_table(placed.stretches, home))
     :report(log, ReportOptions { from, to }, options) => return show(
       log,
       options,
-      (placed, home) => views.daily_table(placed.stretches, home, from, to),
+      (_, placed, home) => views.daily_table(placed.stretches, home, from, to),
     )
     :shifts(log, limits, ReportOptions { from, to }, options) => return show(
       log,
       options,
-      (placed, home) => {
+      (contents, placed, home) => {
         long_rest = limits.long_rest
         listing = views.shift_table(placed.stretches, home, from, to, long_rest, limits.rules())
         if not limits.ready { return listing }
-        listing + views.ready_line(readiness.judge(placed, long_rest), home)
+        state = readiness.judge(placed, contents.is_end_readable, long_rest)
+        listing + views.ready_line(state, home)
       },
     )
   }

@@ -5,16 +5,23 @@ import ./shifts
 import ./timeline { Drift, Stretch, Timeline }
 import ./truth { Period, World }
 
-// `until` is none if the log's last entry has no latest time.
-pub type Readiness = ready(rested: Int) | not_yet(rested: Int, to_go: Int, until: Int?) | no_rest
+pub type Readiness =
+  | ready(rested: Int)
+  | not_yet(rested: Int, to_go: Int, until: Int?)  // none if the last entry has no latest time
+  | no_rest
+  | unreadable_end
 
-pub fn judge(placed: Timeline, long_rest: Duration) -> Readiness {
+pub fn judge(placed: Timeline, is_end_readable: Bool, long_rest: Duration) -> Readiness {
   require long_rest > 0s
-  claim (result is :no_rest) == (placed.last_given is not some(:rest))
+
+  // Whatever can't be read may have been a `drive`.
+  claim (result is :unreadable_end) != is_end_readable
+  claim (result is :no_rest) == (is_end_readable and placed.last_given is not some(:rest))
 
   // The driver is ready just if they're still resting, in what the shifts take for a long rest.
   claim (result is :ready(_))
-    == (placed.last_given is some(:rest)
+    == (is_end_readable
+      and placed.last_given is some(:rest)
       and placed.stretches.last() is some(stretch)
       and shifts.is_rest_of(stretch, long_rest))
 
@@ -28,6 +35,7 @@ pub fn judge(placed: Timeline, long_rest: Duration) -> Readiness {
       }
   }
 
+  if not is_end_readable { return :unreadable_end }
   if placed.last_given is not some(:rest) { return :no_rest }
 
   // Unknown time isn't rest, and may hold driving, so no rest from before it counts either.
@@ -67,26 +75,38 @@ proof fn only_the_last_counts(world: World, stretches: [Stretch], period: Period
 }
 
 // From a log's entries to the answer: a driver who was last said to be driving is never ready.
-pub proof fn driving_is_never_ready(log: History, drift: Drift, long_rest: Duration) {
+pub proof fn driving_is_never_ready(
+  log: History,
+  is_end_readable: Bool,
+  drift: Drift,
+  long_rest: Duration,
+) {
   require long_rest > 0s and truth.last_given(log.entries) is some(:driving)
-  claim if Timeline(log, drift) returns placed and judge(placed, long_rest) returns state {
-    state is :no_rest
+  claim if Timeline(log, drift) returns placed
+      and judge(placed, is_end_readable, long_rest) returns state {
+    if is_end_readable { state is :no_rest } else { state is :unreadable_end }
   }
 }
 
 // No unknown time is ever called rested, and nobody is sent off on less than a long rest.
-pub proof fn rest_really_happened(world: World, log: History, drift: Drift, long_rest: Duration) {
+pub proof fn rest_really_happened(
+  world: World,
+  log: History,
+  is_end_readable: Bool,
+  drift: Drift,
+  long_rest: Duration,
+) {
   require long_rest > 0s and world.drift == drift
   claim if Timeline(log, drift) returns placed
       and placed.is_about(world, log)
-      and judge(placed, long_rest) returns state {
+      and judge(placed, is_end_readable, long_rest) returns state {
     match state {
       :ready(rested) => ends_in_rest(world, log, rested) and rested * 1000 >= long_rest.micros()
       :not_yet(rested, _, until) => ends_in_rest(world, log, rested)
         and if until is some(then) {
           (then - (world.time_of(log.last()) - rested)) * 1000 >= long_rest.micros()
         }
-      :no_rest => true
+      :no_rest | :unreadable_end => true
     }
   }
 

@@ -30,7 +30,7 @@ test "any entries at all can be shown" (
   expect not daily_table(stretches, Zone.new_utc(), day, day).lines()[1][10..].has('-')
   expect shift_table(stretches, Zone.new_utc(), day, none, rule.pause, [rule])
     .contains(unknown_note)
-  expect ready_line(readiness.judge(placed, rule.pause), Zone.new_utc()).lines().size == 1
+  expect ready_line(readiness.judge(placed, true, rule.pause), Zone.new_utc()).lines().size == 1
 }
 
 test "a time after the year 9999 isn't shown as an earlier one" {
