@@ -30,6 +30,35 @@ test "a reading is only set aside if one of them is wrong" (steps: List<Step>) {
   expect set_aside_in(Trip(steps.filter(step => step is not :misread_clock(_)))).is_empty()
 }
 
+type Days = Int where 1 <= it <= 7000
+type Minutes = Int where 0 <= it <= 900
+
+// A reading, and the wait before it.
+data Fix { wait: Minutes, is_wrong: Bool }
+
+test "if most of each startup's readings are right, just the wrong ones are set aside" (
+  startups: List<(Bool, List<Fix>)>,
+  days_out: Days,
+  is_late: Bool,
+) {
+  right = Step.read_clock(500, 500)
+  wrong = Step.misread_clock(24h.ms() * if is_late { days_out } else { -days_out })
+  var steps = List<Step>()
+  for (is_new_boot, fixes) in startups {
+    steps.push(if is_new_boot { :lose_power(600, 0) } else { :restart(1) })
+    for fix in fixes {
+      steps.append([:go_on(fix.wait), if fix.is_wrong { wrong } else { right }])
+    }
+
+    // Add right readings until they're the majority.
+    for _ in fixes.size..=2 * fixes.count(fix => fix.is_wrong) { steps.push(right) }
+  }
+
+  trip = Trip(steps)
+  expect set_aside_in(trip)
+    == trip.facts.filter(fact => fact.is_wrong_reading()).map(fact => fact.entry.label())
+}
+
 // Generated trips seldom combine just the right few steps, so this tries all of the shortest ones.
 test "no four steps between two exact readings make a time untrue" {
   choices: List<Step> = [
