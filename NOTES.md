@@ -20,13 +20,14 @@
 12. A driver whose last duty given is driving is never called ready.
 13. If the readings in use are true, the time that `--ready` calls rested was all recorded as rest, with no break, up to the log's last entry.
 14. Nobody is called ready when the end of the log can't be read.
+15. If all readings are true, the vote sets none aside.
 
 ## Other rules
 - A log is one driver's, on one computer.
 - A day begins at midnight in the time zone that the office names, or else in UTC.
 - Elapsed time is taken to be right to 100 parts in a million, unless the office gives another figure.
 - The kernel's count of sleep is taken to be right to two seconds in all, however often the computer slept, between two entries that survive or between a boot and the first of them. That's allowed for wherever the recorder was off or entries are lost. If the clock that times sleep is dead, the kernel may not count it at all, and then the recorder can't see it.
-- The vote: of two readings that can't both be true, the one that contradicts more readings is set aside, and in a tie both are. The office is warned, and the log keeps them all. So a receiver that stays wrong for longer than it was right wins, unless the trusted days rule it out.
+- The vote has two rounds. The first is held within each startup, among its own readings: of two that can't both be true, the one that contradicts more of them loses, and in a tie both do. Those that stand are the voters. Then every reading in the log, voter or not, scores one for each voter that it contradicts. Of any two that can't both be true, the one with the higher score is set aside, and in a tie both are. Only this round sets readings aside. The office is warned, and the log keeps them all.
 - Two readings in use, with none in use between them, get a warning if the second's earliest time is over 366 days after the first's latest. Both stay in use. A truck that really stood for that long gets the warning too.
 - A reading that lies wholly outside the trusted days is set aside before the vote, and its entry counts as a heartbeat. One that lies inside them even for a millisecond is kept whole. The dates themselves place no entry.
 - Readings outside the trusted days get one warning in all, with their number and the first and last of their entries. They're counted over the whole log, whichever days `report` or `shifts` lists.

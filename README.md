@@ -48,7 +48,7 @@ Use `--lapse` if your dashboards repeat the duty, and make it a few times as lon
 
 The exit code is 0 for success, 1 for a failure and 2 for a wrong command line. It's 3 if the table was printed with warnings: of damaged entries, of clock readings that lie outside the trusted days or contradict each other, or of two neighboring readings in use that are over 366 days apart.
 
-That last warning usually means that the receiver was years out, so that some driving is listed under the wrong days. Run the command again with `--trust-from` or `--trust-to`. **A wrong reading that passes these checks and the vote is still believed,** as when the receiver is only months out for the first boot, or years out for the whole log and no trusted days are given.
+That last warning usually means that the receiver was years out, so that some driving is listed under the wrong days. Run the command again with `--trust-from` or `--trust-to`. **A wrong reading that passes these checks and the vote is still believed,** as when the receiver is only months out for the first boot, or years out for the whole log and no trusted days are given. Only the readings that win within their own startup get a vote on the whole log, but **a receiver that's wrong for most of a startup can still win.**
 
 Half a year of log is about 115 MB, and takes half a second and 85 MB of memory for `report` or `shifts`.
 
@@ -135,7 +135,7 @@ They say that the bounds and verdicts are true, but an answer could be too cauti
 - Turning `--trust-from` and `--trust-to` into times, counting the readings outside them, and passing the options on are tested. Generated trips are printed with trusted days and with lapses. Others have a receiver that's years out for some boots and right for others, and each day has to be true unless the office is warned.
 - That a verdict is `unsure` only when it should be, and that every piece that's over is named with its full amount, are tested against a slow model. Giving each column its options, choosing shifts by `--from` and `--to`, and filling in their rows and lines are tested on examples. The verdicts printed for generated trips are compared with what a driver really did, who drove, rested and worked in the unknown time.
 - That `--ready` only adds its line, whichever days are listed, and that the line shows the whole of the rest that ends the timeline, are tested on generated trips. So is noticing an unreadable end, with bytes changed, cut and added. The line's rounding and wording are tested on examples too.
-- Choosing which readings to outvote is tested against comparing every pair. Every report and timeline also checks that the readings it uses can all be true, and would stop if they couldn't.
+- Choosing which readings to outvote is tested against comparing every pair, and on generated trips whose receiver is always right, or mostly right in each startup. Every report and timeline also checks that the readings it uses can all be true, and would stop if they couldn't.
 - How narrow the bounds are is tested on examples that were worked out by hand.
 - The socket and signals are tested on a simulated kernel and a real one. Sleep is only tested on a simulated one.
 

@@ -38,17 +38,17 @@ fn witnesses_in(known: [Window], gaps: [Length]) -> List<Witness> {
   witnesses
 }
 
-// Sums up a group of readings, each of which has a score.
-data Group { size: Int = 0, lowest_score: Int = Int.max_value() }
+// Sums up a group of readings, which may be just one.
+data Group { voters: Int = 0, lowest_score: Int = Int.max_value() }
 
 fn Group.add(edit self, other: Group) {
-  @size += other.size
+  @voters += other.voters
   @lowest_score = min(@lowest_score, other.lowest_score)
 }
 
 // For each interval, gathers the earlier ones that lie wholly above it. They're kept in a Fenwick
 // tree, in falling order of their low ends.
-fn earlier_above(intervals: [Interval], scores: [Int]) -> List<Group> {
+fn earlier_above(intervals: [Interval], members: [Group]) -> List<Group> {
   lows = intervals.map(interval => interval.low).sorted().reversed()
   var tree = List.filled(lows.size, Group {}), groups = List<Group>()
   for i, interval in intervals {
@@ -62,7 +62,7 @@ fn earlier_above(intervals: [Interval], scores: [Int]) -> List<Group> {
 
     var node = lows.partition_point(low => low > interval.low)
     while node < tree.size {
-      tree[node].add(Group { size: 1, lowest_score: scores[i] })
+      tree[node].add(members[i])
       node |= node + 1
     }
   }
@@ -70,18 +70,33 @@ fn earlier_above(intervals: [Interval], scores: [Int]) -> List<Group> {
   groups
 }
 
+// Whether no interval lies wholly below an earlier one.
+fn are_in_order(intervals: [Interval]) -> Bool {
+  var highest_low = intervals.first()?.low else return true
+  for interval in intervals {
+    if interval.high < highest_low { return false }
+    highest_low = max(highest_low, interval.low)
+  }
+
+  true
+}
+
 // For each interval, gathers the earlier ones above it and the later ones below it.
-fn out_of_order(intervals: [Interval], scores: [Int]) -> List<Group> {
-  var groups = earlier_above(intervals, scores)
+fn out_of_order(intervals: [Interval], members: [Group]) -> List<Group> {
+  // Readings usually agree, and this is much quicker than the tree.
+  if are_in_order(intervals) { return List.filled(intervals.size, Group {}) }
+
+  var groups = earlier_above(intervals, members)
   backward = intervals.map(interval => interval.mirrored()).reversed()
-  for i, below in earlier_above(backward, scores.reversed()).reversed() { groups[i].add(below) }
+  for i, below in earlier_above(backward, members.reversed()).reversed() { groups[i].add(below) }
   groups
 }
 
-fn rivals_of(witnesses: [Witness], scores: [Int]) -> List<Group> {
-  var rivals = out_of_order(witnesses.map(witness => witness.by_shortest), scores), first = 0
+// Gathers each reading's rivals. members[i] is what reading i adds to a group.
+fn rivals_of(witnesses: [Witness], members: [Group]) -> List<Group> {
+  var rivals = out_of_order(witnesses.map(witness => witness.by_shortest), members), first = 0
   for run in witnesses.chunks_by(witness => witness.open_gaps) {
-    too_far = out_of_order(run.map(witness => witness.by_longest), scores[first..first + run.size])
+    too_far = out_of_order(run.map(witness => witness.by_longest), members[first..first + run.size])
     for i, group in too_far { rivals[first + i].add(group) }
     first += run.size
   }
@@ -89,15 +104,26 @@ fn rivals_of(witnesses: [Witness], scores: [Int]) -> List<Group> {
   rivals
 }
 
-// Returns the positions of the readings to set aside. A reading stands only if it has fewer rivals
-// than each of its rivals has, so one stray reading loses to many, and a tie has no winner.
-pub fn outvoted(known: [Window], gaps: [Length]) -> List<Int> {
+// Says which readings stand. Each one's score is how many voters it contradicts, and it stands only
+// if all of its rivals score higher. So one stray reading loses to many, and a tie has no winner.
+fn vote(witnesses: [Witness], is_voter: [Bool]) -> List<Bool> {
+  ballots = is_voter.map(votes => Group { voters: if votes { 1 } else { 0 } })
+  scores = rivals_of(witnesses, ballots).map(group => group.voters)
+  rivals = rivals_of(witnesses, scores.map(score => Group { lowest_score: score }))
+  List.filled_by(witnesses.size, i => scores[i] < rivals[i].lowest_score)
+}
+
+// Returns the positions of the readings to set aside, given the startup of each position. Only the
+// readings that stand within their own startup get a vote, so the strays of many can't join up.
+pub fn outvoted(known: [Window], gaps: [Length], startups: [Int]) -> List<Int> {
   witnesses = witnesses_in(known, gaps)
-  counts = rivals_of(witnesses, List.filled(witnesses.size, 0)).map(rivals => rivals.size)
+  is_voter = witnesses
+    .chunks_by(witness => startups[witness.position])
+    .flat_map(own => vote(own, List.filled(own.size, true)))
 
   var positions = List<Int>()
-  for i, rivals in rivals_of(witnesses, counts) {
-    if rivals.lowest_score <= counts[i] { positions.push(witnesses[i].position) }
+  for i, stands in vote(witnesses, is_voter) {
+    if not stands { positions.push(witnesses[i].position) }
   }
 
   positions

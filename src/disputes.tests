@@ -7,20 +7,20 @@ test "a stray reading is outvoted, wherever it comes and whichever way it's wron
   stray = each(0..3)
   var known = [at(1000), at(1010), at(1020)]
   known[stray] = at(each(5, 99_999))
-  expect outvoted(known, [ten, ten]) == [stray]
+  expect outvoted(known, [ten, ten], each([1, 1, 1], [1, 2, 3])) == [stray]
 }
 
 test "in a tie, neither reading is believed" {
-  expect outvoted([at(1000), at(5)], [power_cut]) == [0, 1]
+  expect outvoted([at(1000), at(5)], [power_cut], [1, 2]) == [0, 1]
 }
 
 test "a power cut may last any time" {
-  expect outvoted([at(1000), at(99_999)], [power_cut]).is_empty()
+  expect outvoted([at(1000), at(99_999)], [power_cut], [1, 2]).is_empty()
 }
 
 type Small = Int where 0 <= it <= 4
 type Hour = Int where 0 <= it <= 30
-data Sample { reading: (Hour, Small)?, shortest: Small, slack: Small? }
+data Sample { reading: (Hour, Small)?, shortest: Small, slack: Small?, restarts: Bool }
 
 test "agrees with comparing every pair, and what stands can all be true" (samples: List<Sample>) {
   gaps = samples.map(sample => {
@@ -36,10 +36,14 @@ test "agrees with comparing every pair, and what stands can all be true" (sample
   })
 
   known.push(at(20))
+  startups = List.filled_by(known.size, i => Int(samples[..i].count(sample => sample.restarts)))
   positions = List.filled_by(known.size, i => i)
   rivals = positions.map(i => positions.filter(j => clash(known, gaps, min(i, j), max(i, j))))
-  expected = positions.filter(i => rivals[i].any(j => rivals[j].size <= rivals[i].size))
-  expect outvoted(known, gaps) == expected
+  at_home = positions.map(i => rivals[i].filter(j => startups[j] == startups[i]))
+  voters = positions.filter(i => at_home[i].all(j => at_home[j].size > at_home[i].size))
+  scores = positions.map(i => rivals[i].count(j => voters.has(j)))
+  expected = positions.filter(i => rivals[i].any(j => scores[j] <= scores[i]))
+  expect outvoted(known, gaps, startups) == expected
 
   for position in expected { known[position] = Window {} }
   expect not placement.place(known, gaps).any(window => window.is_empty())

@@ -184,7 +184,7 @@ pub fn Timeline.new(log: History, drift: Drift) -> Timeline {
   marks = log.marks()
   gaps = List.filled_by(log.legs.size, i => length_of(marks[i], log.legs[i], drift))
   var known = marks.map(reading_of)
-  outvoted = disputes.outvoted(known, gaps)
+  outvoted = disputes.outvoted(known, gaps, marks.map(mark => Int(mark.startup)))
   for position in outvoted { known[position] = Window {} }
   set_aside = outvoted.map(position => marks[position])
 
