@@ -1179,3 +1179,49 @@ test "a reading that loses within its own startup can still stand" {
     }
   })
 }
+
+test "after a power cut, waiting won't make the driver ready until rest is given again" {
+  scenarios.run(main.main, autostart: false, () => {
+    write_startup(1, [
+      (0s, :start("b1")),
+      (0s, clock("2027-03-01T00:00:00Z", 0s)),
+      (0s, :duty(:driving)),
+      (5h, :duty(:rest)),
+      (6h, :alive),
+    ])
+    write_startup(2, [(0s, :start("b2")), (0s, clock("2027-03-01T06:01:00Z", 0s)), (11h, :alive)])
+    expect run_command("shifts log --ready --drift 0") == CommandResult {
+      stdout: """
+        entry  began at the earliest    ended at the latest      driving  unknown   hours   break   span
+        1.1    2027-03-01 00:00:00 UTC  2027-03-01 17:01:00 UTC  5:00:00  11:01:00  unsure  unsure  unsure
+
+        Unknown time isn't rest, and may hold more driving.
+        Not ready: rest has to be given again.
+
+        """,
+    }
+  })
+}
+
+test "nor will it after a lapse" {
+  scenarios.run(main.main, autostart: false, () => {
+    write_startup(1, [
+      (0s, :start("b1")),
+      (0s, clock("2027-03-01T00:00:00Z", 0s)),
+      (0s, :duty(:driving)),
+      (4m, :duty(:rest)),
+      (8m, :alive),
+      (2h, :alive),
+    ])
+    expect run_command("shifts log --ready --drift 0 --lapse 5m") == CommandResult {
+      stdout: """
+        entry  began at the earliest    ended at the latest      driving  unknown  hours   break   span
+        1.1    2027-03-01 00:00:00 UTC  2027-03-01 02:00:00 UTC  0:04:00  1:52:00  unsure  unsure  unsure
+
+        Unknown time isn't rest, and may hold more driving.
+        Not ready: rest has to be given again.
+
+        """,
+    }
+  })
+}
