@@ -54,12 +54,18 @@ pub type History {
   pub readonly entries: ProofOnly<List<Entry>>,  // all that were added, heartbeats too
 }
   claim @entries.first() == @first and @entries.last() == @mark(@legs.size)
+  claim if @legs.is_empty() { @entries.size == 1 }
   claim every leg in @legs { @entries.has(leg.end) }
   claim @last_given == truth.last_given(@entries)
 
   // Driving and rest only cover time that the recorder counted, within one startup.
   claim every i, leg in @legs {
     if leg.status is :driving | :rest { leg.boot is :same and @mark(i).startup == leg.end.startup }
+  }
+
+  // A rest that ends the log is still in force, unless the last entry gave a duty.
+  claim if @legs.last() is some(leg) and leg.status is :rest and leg.end.event is not :duty(_) {
+    @duty is some(:rest) and lasts_until(@given_at, leg.end, @lapse)
   }
 
   // No clock reading is left out.

@@ -126,3 +126,20 @@ pub proof fn rest_really_happened(
     }
   }
 }
+
+// There's only time to go while the rest is being counted: it was given, and neither an
+// interruption nor the lapse has ended it since.
+pub proof fn time_to_go_is_running(
+  log: History,
+  is_end_readable: Bool,
+  drift: Drift,
+  long_rest: Duration,
+) {
+  require long_rest > 0s and (log.lapse else 0s) >= 0s
+  claim if Timeline(log, drift) returns placed
+      and judge(placed, is_end_readable, long_rest) returns state
+      and state is :not_yet(_, _, _) {
+    truth.duty_at_end(log.entries) is some(:rest)
+      and truth.lasts_until(truth.given_at(log.entries), log.last(), log.lapse)
+  }
+}

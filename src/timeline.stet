@@ -115,6 +115,7 @@ fn join(legs: [Leg], marks: [Entry], windows: [Window], gaps: [Length]) -> List<
   proved require every i, leg in legs { leg.end == marks[i + 1] }
 
   claim run_between(result, marks[0], marks[legs.size])
+  claim result.last()?.status == legs.last()?.status
   claim every world: World, duty: Duty, period: Period {
     spent(world, result, duty, period) == history.spent(world, marks[0], legs, duty, period)
   }
@@ -172,6 +173,7 @@ pub fn Timeline.new(log: History, drift: Drift) -> Timeline {
 
   // The stretches cover the whole log in its order, whatever any clock said.
   claim run_between(result.stretches, log.first, log.last())
+  claim result.stretches.last()?.status == log.legs.last()?.status
   claim result.last_given == truth.last_given(log.entries)
 
   // Any moment is shown as driving or rest just if the recorder was on, had been told so, and the
