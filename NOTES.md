@@ -1,9 +1,7 @@
 # Notes
 
 ## Open questions about the spec
-**What should `--ready` say when there's unknown time after the last driving?** Its ticket counts all time from the last driving, or from the first entry, as rest. That would credit time with the recorder off (against SPEC.md and rule 4) and lapsed time (rule 7). It would also show a rest as surely lasting through lost entries or time with no duty given, when the driver may have been driving (rule 5). So on those logs alone it departs from the ticket, and counts only the recorded rest since the last unknown time. For the owner to decide:
-- Should the rest before a gap still count? Today it doesn't, since the gap may hold driving, and it ends a long rest in the table too. So a driver who rested 11 hours and then restarted the recorder is `Not ready`, and a truck that's switched off every night is never `Ready`.
-- Should a log with no driving count from its first entry, even if `rest` was first given hours later? Today it counts from that `rest`.
+**Should `--ready` ask for rest to be given again when the log ends in a clean stop?** The last stretch is then a rest, so today the line is `Ready`, or gives an `until`. But that time won't come, since the next start begins the count afresh.
 
 ## Rules that must always hold
 1. An entry that the recorder said it saved is still there after a power cut.
@@ -54,6 +52,7 @@
 - Shifts are judged, and chosen by `--from` and `--to`, before any rounding. A shift whose latest end is exactly midnight reaches the day that begins then. A limit or a pause is taken exactly, even if it has a fraction of a millisecond.
 - The time after the log's last entry is in no shift, and `within so far` says nothing of it.
 - A limit or a pause of zero or less is a wrong command line. So is a `--break` that's longer than `--long-rest`, even if one of them is the default, and that error names both. Of several faults, the error names the first.
-- For `--ready`, the last duty given is the last one among the entries that survive, even if it has lapsed or the recorder has been off since. If that's rest but the log ends in unknown time, the driver has `rested 0:00:00`, and `until` supposes that a rest began at the last entry.
+- For `--ready`, the last duty given is the last one among the entries that survive, even if it has lapsed or the recorder has been off since.
+- `--ready` counts from the `rest` itself, even in a log with no driving.
 - For `--ready`, even a blank or repeated line after the newest file's last good entry makes the end unreadable. A good entry that only lacks its line break doesn't.
 - `--ready` goes by the rest's shortest length, and compares it with `--long-rest` before any rounding. It then rounds the time rested down to whole seconds, and what's to go and `until` up.

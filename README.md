@@ -89,9 +89,10 @@ Drift is allowed for, so a rest that the truck counted as just ten hours may not
     Ready: rested 10:30:00.
     Not ready: rested 6:00:00, with 4:00:00 to go, until 2027-03-02 02:00:00 UTC.
     Not ready: no rest has begun.
+    Not ready: rest has to be given again.
     Not ready: the end of the log can't be read.
 
-The driver is ready if the log ends in a rest that has surely lasted as long as `--long-rest`. If not, `until` is the last entry's latest time plus what's to go, and is left out if that entry has no latest time. The third form is for a log whose last duty given is driving, or that has no duty at all.
+The driver is ready if the log ends in a rest that has surely lasted as long as `--long-rest`. If not, `until` is the last entry's latest time plus what's to go, and is left out if that entry has no latest time. The third form is for a log whose last duty given is driving, or that has no duty at all. The fourth is for one whose last duty given is rest, but that ends in unknown time of any kind, unless its last entry is itself a `rest`.
 
 The last form comes ahead of all the others. It's for a newest file that has no good entry, or has anything after its last good entry's line, since that may have been a `drive`. `--from` and `--to` don't change the line, and it doesn't change the exit code.
 
@@ -120,6 +121,7 @@ In the office, the proofs go by the entries that could be read. **They take the 
 - A driver whose last duty given is driving is never called ready. That's proved of the last duty that could be read. Nor is anyone called ready once the end of the log is found to be unreadable. Finding that is only tested.
 - A driver is called ready exactly when the end was found readable, that last duty is rest, and the last stretch is a long rest.
 - All of the time that `--ready` calls rested, up to the log's last entry, was recorded as rest, so none of it is unknown time. If the driver is ready, the rest really lasted as long as `--long-rest`. If not, `until` is never too early for a driver who rests from the last entry on.
+- `--ready` only gives a time to go if the rest still counts at the log's last entry, with no restart, sleep, lost entry or lapse since it was given. That entry may be the recorder's stop, and then the time won't come.
 - The search for neighboring readings over 366 days apart finds all of them and no others. Giving it the readings in use, and printing its warnings, is only tested.
 - In the tables, a time or an amount is rounded outward to whole seconds, and an amount is written as the right hours, minutes and seconds.
 

@@ -63,10 +63,14 @@ pub type History {
     if leg.status is :driving | :rest { leg.boot is :same and @mark(i).startup == leg.end.startup }
   }
 
-  // A rest that ends the log is still in force, unless the last entry gave a duty.
-  claim if @legs.last() is some(leg) and leg.status is :rest and leg.end.event is not :duty(_) {
-    @duty is some(:rest) and lasts_until(@given_at, leg.end, @lapse)
-  }
+  // The duty of the last leg is still in force, unless the last entry gave one.
+  claim if @legs.last() is some(leg)
+      and leg.status is :driving | :rest
+      and leg.end.event is not :duty(_) {
+        leg.status == status_of(@duty)
+          and @duty == @last_given
+          and lasts_until(@given_at, leg.end, @lapse)
+      }
 
   // No clock reading is left out.
   claim every entry in @entries {

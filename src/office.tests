@@ -963,6 +963,9 @@ test "a night with the recorder off doesn't make the driver ready" {
       (20s, clock("2027-03-01T12:00:00Z", 0s)),
     ]
     write_startup(2, morning)
+    expect ready_line() == "Not ready: rest has to be given again."
+
+    write_startup(2, morning + [(20s, :duty(:rest))])
     expect ready_line()
       == "Not ready: rested 0:00:00, with 10:00:00 to go, until 2027-03-01 22:00:00 UTC."
 
@@ -1038,11 +1041,13 @@ test "a rest has begun as soon as it's given, and driving of no length starts it
 test "a log that ends in unknown time has no rest to count, however long that time is" {
   scenarios.run(main.main, autostart: false, () => {
     write_startup(1, rest_from_midnight + [(1h, :alive), (12h, :alive)])
-    expect ready_line("--lapse 1h")
-      == "Not ready: rested 0:00:00, with 10:00:00 to go, until 2027-03-01 22:00:00 UTC."
+    expect ready_line("--lapse 1h") == "Not ready: rest has to be given again."
 
     write_startup(2, [(11h, :start("b"))])
-    expect ready_line() == "Not ready: rested 0:00:00, with 10:00:00 to go."
+    expect ready_line() == "Not ready: rest has to be given again."
+
+    write_startup(4, [(11h, :start("d"))])
+    expect ready_line() == "Not ready: rest has to be given again."
   })
 }
 

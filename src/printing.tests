@@ -430,6 +430,13 @@ test "the ready line shows the rest that ends the timeline, and that rest really
     }
 
     timeline = rows_of(run_in_office("timeline", trip.lapse))
+    if timeline.last_items(2) is [row, _]
+        and row[3].starts_with("unknown")
+        and trip.facts.last()?.entry.event != :duty(:rest) {
+      expect line == "Not ready: rest has to be given again."
+      return
+    }
+
     length = if timeline.last_items(2) is [row, _] and row[3] == "rest" {
       row[4]
     } else {

@@ -9,6 +9,7 @@ pub type Readiness =
   | ready(rested: Int)
   | not_yet(rested: Int, to_go: Int, until: Int?)  // none if the last entry has no latest time
   | no_rest
+  | rest_interrupted
   | unreadable_end
 
 pub fn judge(placed: Timeline, is_end_readable: Bool, long_rest: Duration) -> Readiness {
@@ -25,6 +26,14 @@ pub fn judge(placed: Timeline, is_end_readable: Bool, long_rest: Duration) -> Re
       and placed.stretches.last() is some(stretch)
       and shifts.is_rest_of(stretch, long_rest))
 
+  // Rest has to be given again just if the log ends in unknown time, and not with a `rest`.
+  claim (result is :rest_interrupted)
+    == (is_end_readable
+      and placed.last_given is some(:rest)
+      and placed.stretches.last() is some(stretch)
+      and stretch.status is not :driving | :rest
+      and stretch.to.event is not :duty(:rest))
+
   // What's to go is the rest of the long rest, counted from the last entry's latest time.
   claim if result is :not_yet(done, left, until) {
     0 <= (done + left) * 1000 - long_rest.micros() < 1000
@@ -40,6 +49,10 @@ pub fn judge(placed: Timeline, is_end_readable: Bool, long_rest: Duration) -> Re
 
   // Unknown time isn't rest, and may hold driving, so no rest from before it counts either.
   last = placed.stretches.last()
+  if last is some(gap) and gap.status is not :driving | :rest and gap.to.event is not :duty(:rest) {
+    return :rest_interrupted
+  }
+
   rested = if last is some(rest) and rest.status is :rest { rest.length.shortest } else { 0 }
   if shifts.is_at_least(rested, long_rest) { return :ready(rested) }
 
@@ -106,7 +119,7 @@ pub proof fn rest_really_happened(
         and if until is some(then) {
           (then - (world.time_of(log.last()) - rested)) * 1000 >= long_rest.micros()
         }
-      :no_rest | :unreadable_end => true
+      :no_rest | :rest_interrupted | :unreadable_end => true
     }
   }
 

@@ -239,6 +239,7 @@ pub fn ready_line(state: Readiness, home: Zone) -> Text {
       "Not ready: rested {done}, with {left} to go{ending}.\n"
     }
     :no_rest => "Not ready: no rest has begun.\n"
+    :rest_interrupted => "Not ready: rest has to be given again.\n"
     :unreadable_end => "Not ready: the end of the log can't be read.\n"
   }
 }
