@@ -35,6 +35,14 @@ pub spec fn Stretch.is_true(self, world: World) -> Bool {
 
 pub spec fn Stretch.lasted(self, world: World) -> Int { world.time_of(@to) - world.time_of(@from) }
 
+// Whether the length lies within the whole elapsed time, give or take the drift, rounded outward.
+spec fn Stretch.is_narrow(self, drift: Int) -> Bool {
+  counted = @to.elapsed - @from.elapsed
+  @length.longest is some(longest)
+    and (longest - counted - 1) * 1_000_000 < counted * drift
+    and (counted - @length.shortest - 1) * 1_000_000 < counted * drift
+}
+
 // How much of the period these stretches spend in a duty.
 pub spec fn spent(world: World, stretches: [Stretch], duty: Duty, period: Period) -> Int {
   stretches.sum(stretch => {
@@ -169,6 +177,11 @@ pub fn Timeline.new(log: History, drift: Drift) -> Timeline {
     if world.drift == drift and result.is_about(world, log) {
       every stretch in result.stretches { stretch.is_true(world) }
     }
+  }
+
+  // No number of readings makes a stretch less sure, if the recorder was on throughout.
+  claim every stretch in result.stretches {
+    stretch.status is :off | :lost or stretch.is_narrow(drift)
   }
 
   // The stretches cover the whole log in its order, whatever any clock said.

@@ -1,4 +1,4 @@
-import ./entries { Reading }
+import ./entries { Event, Reading }
 import ./trips { Step, Trip }
 
 fn has(window: Window, moment: Int) -> Bool {
@@ -143,5 +143,70 @@ test "a reading from years ago is set aside, and moves nothing" {
     set_aside: [trip.facts[3].entry],
     leaps: [],
     last_given: :rest,
+  }
+}
+
+// An entry that comes so soon after the last that its drift is seldom a whole millisecond.
+type Wait = Int where 0 <= it <= 3000
+type Margin = Int where 0 <= it <= 3
+type News = duty(Duty) | clock(margin_ms: Margin) | alive
+data Tick { wait_ms: Wait, news: News }
+
+// How much faster real time runs than elapsed time, in parts per million.
+type Gain = Int where -max_drift <= it <= max_drift
+
+fn real_ns(elapsed: Int, gain: Gain) -> Int { 1_000_000_000 + elapsed * (1_000_000 + gain) }
+
+fn history_of(ticks: [Tick], gain: Gain) -> History {
+  var log = History(Entry { startup: 1, number: 1, elapsed: 0, event: :start("a") }, lapse: 10s)
+  for i, tick in ticks {
+    elapsed = log.last().elapsed + tick.wait_ms
+    now = real_ns(elapsed, gain)
+    event: Event = match tick.news {
+      :duty(duty) => :duty(duty)
+      :clock(margin) => :clock(Reading {
+        earliest: now.floor_div(1_000_000) - margin,
+        latest: now.ceil_div(1_000_000) + margin,
+      })
+      :alive => :alive
+    }
+
+    log.add(Entry { startup: 1, number: i + 2, elapsed, event })
+  }
+
+  log
+}
+
+test "no stretch is wider than with no readings, even if they outrun the drift" (
+  ticks: List<Tick>,
+  drift: Drift,
+  gain: Gain,
+) {
+  unread =
+    ticks.map(tick => if tick.news is :clock(_) { Tick { ..tick, news: :alive } } else { tick })
+  widest = Timeline(history_of(unread, gain), drift).stretches
+  stretches = Timeline(history_of(ticks, gain), drift).stretches
+  expect stretches.size == widest.size
+  for i, stretch in stretches {
+    expect stretch.length.shortest >= widest[i].length.shortest
+    expect (stretch.length.longest, widest[i].length.longest) is (some(own), some(most))
+      and own <= most
+  }
+}
+
+test "the full drift is allowed for, however close together the readings are" (
+  ticks: List<Tick>,
+  drift: Drift,
+) {
+  for gain in [Gain(-drift), Gain(drift)] {
+    placed = Timeline(history_of(ticks, gain), drift)
+    expect placed.set_aside.is_empty()
+    for Stretch { from, to, start, end, length, .. } in placed.stretches {
+      (began, ended) = (real_ns(from.elapsed, gain), real_ns(to.elapsed, gain))
+      lasted = Window { earliest: length.shortest, latest: length.longest }
+      for (bounds, ns) in [(start, began), (end, ended), (lasted, ended - began)] {
+        expect has(bounds, ns.floor_div(1_000_000)) and has(bounds, ns.ceil_div(1_000_000))
+      }
+    }
   }
 }
