@@ -19,11 +19,14 @@
 13. If the readings in use are true, the time that `--ready` calls rested was all recorded as rest, with no break, up to the log's last entry.
 14. Nobody is called ready when the end of the log can't be read.
 15. If all readings are true, the vote sets none aside.
+16. No drive or rest has a wider length than it would have with no readings.
 
 ## Other rules
 - A log is one driver's, on one computer.
 - A day begins at midnight in the time zone that the office names, or else in UTC.
 - Elapsed time is taken to be right to 100 parts in a million, unless the office gives another figure.
+- Where the recorder was on throughout a stretch, its length lies within its whole elapsed time, give or take the drift, rounded outward to milliseconds. When it began and ended can still be a millisecond less sure for each reading or change of status on the way from the reading that places it.
+- The vote also rounds the drift just once for all the time that the recorder was on between two readings. So readings that outrun the drift contradict each other, however close together they come.
 - The kernel's count of sleep is taken to be right to two seconds in all, however often the computer slept, between two entries that survive or between a boot and the first of them. That's allowed for wherever the recorder was off or entries are lost. If the clock that times sleep is dead, the kernel may not count it at all, and then the recorder can't see it.
 - The vote has two rounds. The first is held within each startup, among its own readings: of two that can't both be true, the one that contradicts more of them loses, and in a tie both do. Those that stand are the voters. Then every reading in the log, voter or not, scores one for each voter that it contradicts. Of any two that can't both be true, the one with the higher score is set aside, and in a tie both are. Only this round sets readings aside. The office is warned, and the log keeps them all.
 - Two readings in use, with none in use between them, get a warning if the second's earliest time is over 366 days after the first's latest. Both stay in use. A truck that really stood for that long gets the warning too.

@@ -50,7 +50,7 @@ The exit code is 0 for success, 1 for a failure and 2 for a wrong command line. 
 
 That last warning usually means that the receiver was years out, so that some driving is listed under the wrong days. Run the command again with `--trust-from` or `--trust-to`. **A wrong reading that passes these checks and the vote is still believed,** as when the receiver is only months out for the first boot, or years out for the whole log and no trusted days are given. Only the readings that win within their own startup get a vote on the whole log, but **a receiver that's wrong for most of a startup can still win.**
 
-Half a year of log is about 115 MB, and takes half a second and 85 MB of memory for `report` or `shifts`.
+Half a year of log is about 115 MB, and takes half a second and as much memory for `report` or `shifts`.
 
 ## Shifts and the driving limits
 
@@ -114,6 +114,7 @@ In the office, the proofs go by the entries that could be read. **They take the 
 - Time counts as driving or rest exactly when that was the last duty given, and the log shows no restart, sleep, lost entry or step back in elapsed time since. With `--lapse`, it only counts up to the last entry that's within the lapse.
 - With `--lapse`, once a duty hasn't been given for that long, plus the drift, no more real time is credited to it until it's given again.
 - Each stretch really began, ended and lasted within its bounds.
+- If the recorder was on throughout a stretch, its length is no wider than its whole elapsed time, give or take the drift, rounded outward to milliseconds. That holds whatever the readings say.
 - Each day's recorded driving, recorded rest and unknown time lie within its totals. Driving that no reading can date lies within the total below the report.
 - Every stretch but a long rest is in exactly one shift. Only long rests divide the shifts, and they keep their recorded order. A shift's driving and unknown time lie within its totals.
 - If a shift is `over`, the driving or the span in each `Over on` line really exceeded the limit, and came to at least the amount given. It had no room for a pause, however the unknown time was spent.
@@ -127,7 +128,7 @@ In the office, the proofs go by the entries that could be read. **They take the 
 
 Those proofs cover working out the answers. The steps on either side are only tested: reading the files, passing on the options, finding where a day begins, choosing the days and shifts to list, putting each number and verdict in its cell, writing dates, and rounding and wording the `--ready` line.
 
-They say that the bounds and verdicts are true, but an answer could be too cautious and still be true. So it's only tested that the bounds are narrow, that good readings survive the vote, that an unbroken rest is found whole, and that a verdict is `unsure` only when it has to be. Just two steps are proved to be as narrow as they can be, to a millisecond: allowing for drift, and placing entries between readings. Nothing is proved of how long a run takes, or that it finishes.
+They say that the bounds and verdicts are true, but an answer could be too cautious and still be true. So it's only tested that the other bounds are narrow, that good readings survive the vote, that an unbroken rest is found whole, and that a verdict is `unsure` only when it has to be. Just two steps are proved to be as narrow as they can be, to a millisecond: allowing for drift, and placing entries between readings. Nothing is proved of how long a run takes, or that it finishes.
 
 ## What's only tested or checked
 
@@ -138,7 +139,8 @@ They say that the bounds and verdicts are true, but an answer could be too cauti
 - That a verdict is `unsure` only when it should be, and that every piece that's over is named with its full amount, are tested against a slow model. Giving each column its options, choosing shifts by `--from` and `--to`, and filling in their rows and lines are tested on examples. The verdicts printed for generated trips are compared with what a driver really did, who drove, rested and worked in the unknown time.
 - That `--ready` only adds its line, whichever days are listed, and that the line shows the whole of the rest that ends the timeline, are tested on generated trips. So is noticing an unreadable end, with bytes changed, cut and added. The line's rounding and wording are tested on examples too.
 - Choosing which readings to outvote is tested against comparing every pair, and on generated trips whose receiver is always right, or mostly right in each startup. Every report and timeline also checks that the readings it uses can all be true, and would stop if they couldn't.
-- How narrow the bounds are is tested on examples that were worked out by hand.
+- How narrow the other bounds are is tested on examples that were worked out by hand.
+- The proofs count whole milliseconds, so they leave out drift that comes to a fraction of one between two entries. That those fractions are allowed for in full is tested, on generated entries that are close together.
 - The socket and signals are tested on a simulated kernel and a real one. Sleep is only tested on a simulated one.
 
 ## What's taken for granted

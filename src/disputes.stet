@@ -5,7 +5,17 @@
 // billions of pairs, so the pairs are never listed.
 import ./placement { Length, Window }
 
-data Interval { low: Int, high: Int }
+const ns_per_ms = 1_000_000
+
+// What lies between one position and the next.
+pub data Gap {
+  length: Length,
+  rounding_ns: Int,  // how much each side of the length was widened, to make whole milliseconds
+  is_restart: Bool,  // whether the next position is in another startup
+}
+
+// In nanoseconds.
+data Interval { low: i128, high: i128 }
 
 fn Interval.mirrored(self) -> Interval { Interval { low: -@high, high: -@low } }
 
@@ -16,23 +26,38 @@ data Witness {
   by_shortest: Interval,  // the reading, less the least time that came before it
   by_longest: Interval,   // the reading, less the most time that came before it, and mirrored
   open_gaps: Int,         // by_longest can't be compared across a gap of unlimited length
+  restarts: Int,          // the same for all of a startup's readings
 }
 
-fn witnesses_in(known: [Window], gaps: [Length]) -> List<Witness> {
-  var witnesses = List<Witness>(), shortest = 0, longest = 0, open_gaps = 0
+// The time between two readings is rounded outward just once, however many gaps it's made of. So
+// the gaps are added up without their rounding, and each reading gets the whole of its last
+// millisecond.
+fn witnesses_in(known: [Window], gaps: [Gap]) -> List<Witness> {
+  var witnesses = List<Witness>()
+  var shortest: i128 = 0
+  var longest: i128 = 0
+  var open_gaps = 0
+  var restarts = 0
   for position, window in known {
-    if window.earliest is some(low) and window.latest is some(high) {
+    if window.earliest is some(earliest) and window.latest is some(latest) {
+      (low, high) = (i128(earliest) * ns_per_ms, (i128(latest) + 1) * ns_per_ms - 1)
       witnesses.push(Witness {
         position,
         by_shortest: Interval { low: low - shortest, high: high - shortest },
         by_longest: Interval { low: low - longest, high: high - longest }.mirrored(),
         open_gaps,
+        restarts,
       })
     }
 
     gap = gaps.get(position) else break
-    shortest += gap.shortest
-    if gap.longest is some(most) { longest += most } else { open_gaps += 1 }
+    if gap.is_restart { restarts += 1 }
+    shortest += i128(gap.length.shortest) * ns_per_ms + gap.rounding_ns
+    if gap.length.longest is some(most) {
+      longest += i128(most) * ns_per_ms - gap.rounding_ns
+    } else {
+      open_gaps += 1
+    }
   }
 
   witnesses
@@ -113,12 +138,12 @@ fn vote(witnesses: [Witness], is_voter: [Bool]) -> List<Bool> {
   List.filled_by(witnesses.size, i => scores[i] < rivals[i].lowest_score)
 }
 
-// Returns the positions of the readings to set aside, given the startup of each position. Only the
-// readings that stand within their own startup get a vote, so the strays of many can't join up.
-pub fn outvoted(known: [Window], gaps: [Length], startups: [Int]) -> List<Int> {
+// Returns the positions of the readings to set aside. Only the readings that stand within their own
+// startup get a vote, so the strays of many startups can't join up.
+pub fn outvoted(known: [Window], gaps: [Gap]) -> List<Int> {
   witnesses = witnesses_in(known, gaps)
   is_voter = witnesses
-    .chunks_by(witness => startups[witness.position])
+    .chunks_by(witness => witness.restarts)
     .flat_map(own => vote(own, List.filled(own.size, true)))
 
   var positions = List<Int>()

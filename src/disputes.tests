@@ -1,32 +1,54 @@
 fn at(moment: Int) -> Window { Window { earliest: moment, latest: moment } }
 
-const ten = Length { shortest: 10, longest: 10 }
-const power_cut = Length { shortest: 1, longest: none }
+const power_cut = Gap {
+  length: Length { shortest: 1, longest: none },
+  rounding_ns: 0,
+  is_restart: true,
+}
 
 test "a stray reading is outvoted, wherever it comes and whichever way it's wrong" {
+  ten = Gap {
+    length: Length { shortest: 10, longest: 10 },
+    rounding_ns: 0,
+    is_restart: each(false, true),
+  }
+
   stray = each(0..3)
   var known = [at(1000), at(1010), at(1020)]
   known[stray] = at(each(5, 99_999))
-  expect outvoted(known, [ten, ten], each([1, 1, 1], [1, 2, 3])) == [stray]
+  expect outvoted(known, [ten, ten]) == [stray]
 }
 
 test "in a tie, neither reading is believed" {
-  expect outvoted([at(1000), at(5)], [power_cut], [1, 2]) == [0, 1]
+  expect outvoted([at(1000), at(5)], [power_cut]) == [0, 1]
 }
 
 test "a power cut may last any time" {
-  expect outvoted([at(1000), at(99_999)], [power_cut], [1, 2]).is_empty()
+  expect outvoted([at(1000), at(99_999)], [power_cut]).is_empty()
 }
 
 type Small = Int where 0 <= it <= 4
 type Hour = Int where 0 <= it <= 30
-data Sample { reading: (Hour, Small)?, shortest: Small, slack: Small?, restarts: Bool }
+type Quarters = Int where 0 <= it <= 3
+
+data Sample {
+  reading: (Hour, Small)?,
+  shortest: Small,
+  slack: Small?,
+  rounding: Quarters,
+  restarts: Bool,
+}
 
 test "agrees with comparing every pair, and what stands can all be true" (samples: List<Sample>) {
   gaps = samples.map(sample => {
-    Length {
-      shortest: sample.shortest,
-      longest: sample.slack.map(slack => sample.shortest + slack),
+    Gap {
+      length: Length {
+        shortest: sample.shortest,
+        longest: sample.slack.map(slack => sample.shortest + slack),
+      },
+      // Each side has at most half of the slack.
+      rounding_ns: min(Int(sample.rounding), 2 * (sample.slack else 0)) * 250_000,
+      is_restart: sample.restarts,
     }
   })
 
@@ -43,18 +65,19 @@ test "agrees with comparing every pair, and what stands can all be true" (sample
   voters = positions.filter(i => at_home[i].all(j => at_home[j].size > at_home[i].size))
   scores = positions.map(i => rivals[i].count(j => voters.has(j)))
   expected = positions.filter(i => rivals[i].any(j => scores[j] <= scores[i]))
-  expect outvoted(known, gaps, startups) == expected
+  expect outvoted(known, gaps) == expected
 
   for position in expected { known[position] = Window {} }
-  expect not placement.place(known, gaps).any(window => window.is_empty())
+  expect not placement.place(known, gaps.map(gap => gap.length)).any(window => window.is_empty())
 }
 
 // Tries every pair of times that the two readings allow.
-fn clash(known: [Window], gaps: [Length], first: Int, second: Int) -> Bool {
+fn clash(known: [Window], gaps: [Gap], first: Int, second: Int) -> Bool {
   (some(a), some(b)) = (known[first].earliest, known[first].latest) else return false
   (some(c), some(d)) = (known[second].earliest, known[second].latest) else return false
-  shortest = gaps[first..second].sum(gap => gap.shortest)
-  longest = gaps[first..second].sum(gap => gap.longest else 1000)
+  rounding = gaps[first..second].sum(gap => gap.rounding_ns) / 1_000_000
+  shortest = gaps[first..second].sum(gap => gap.length.shortest) + rounding
+  longest = gaps[first..second].sum(gap => gap.length.longest else 1000) - rounding
   for from in a..=b {
     for to in c..=d {
       if shortest <= to - from <= longest { return false }

@@ -58,9 +58,9 @@ pub type History {
   claim every leg in @legs { @entries.has(leg.end) }
   claim @last_given == truth.last_given(@entries)
 
-  // Driving and rest only cover time that the recorder counted, within one startup.
+  // Unless the recorder was off or entries are lost, it counted the leg's time, in one startup.
   claim every i, leg in @legs {
-    if leg.status is :driving | :rest { leg.boot is :same and @mark(i).startup == leg.end.startup }
+    if leg.status is not :off | :lost { leg.boot is :same and @mark(i).startup == leg.end.startup }
   }
 
   // The duty of the last leg is still in force, unless the last entry gave one.

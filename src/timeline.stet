@@ -35,12 +35,18 @@ pub spec fn Stretch.is_true(self, world: World) -> Bool {
 
 pub spec fn Stretch.lasted(self, world: World) -> Int { world.time_of(@to) - world.time_of(@from) }
 
+// Whether it really lasted its elapsed time, give or take the drift, if the recorder was on.
+spec fn Stretch.keeps_time(self, world: World) -> Bool {
+  @status is :off | :lost
+    or truth.could_pass(@lasted(world), @to.elapsed - @from.elapsed, world.drift, false)
+}
+
 // Whether the length lies within the whole elapsed time, give or take the drift, rounded outward.
-spec fn Stretch.is_narrow(self, drift: Int) -> Bool {
-  counted = @to.elapsed - @from.elapsed
-  @length.longest is some(longest)
+spec fn is_narrow(length: Length, from: Entry, to: Entry, drift: Int) -> Bool {
+  counted = to.elapsed - from.elapsed
+  length.longest is some(longest)
     and (longest - counted - 1) * 1_000_000 < counted * drift
-    and (counted - @length.shortest - 1) * 1_000_000 < counted * drift
+    and (counted - length.shortest - 1) * 1_000_000 < counted * drift
 }
 
 // How much of the period these stretches spend in a duty.
@@ -98,18 +104,46 @@ fn length_of(start: Entry, leg: Leg, drift: Drift) -> Length {
   }
 }
 
+fn gap_to_vote_on(start: Entry, leg: Leg, drift: Drift) -> disputes.Gap {
+  // A part in a million of a millisecond is a nanosecond.
+  drift_ns = (leg.end.elapsed - start.elapsed) * drift
+  disputes.Gap {
+    length: length_of(start, leg, drift),
+    rounding_ns: if leg.status is :off | :lost {
+      0
+    } else {
+      drift_ns.round_up(1_000_000) - drift_ns
+    },
+    is_restart: leg.end.startup != start.startup,
+  }
+}
+
 fn reading_of(entry: Entry) -> Window {
   :clock(reading) = entry.event else return Window {}
   Window { earliest: reading.earliest, latest: reading.latest }
 }
 
 // Makes this stretch cover the one that comes straight after it too.
-fn Stretch.extend(edit self, next: Stretch) {
-  claim every start: Int, middle: Int, end: Int {
-    if (old self).allows(start, middle) and next.allows(middle, end) { @allows(start, end) }
+fn Stretch.extend(edit self, next: Stretch, drift: Drift) {
+  claim every world: World {
+    if world.drift == drift
+        and old @to == next.from
+        and old @status == next.status
+        and (old self).is_true(world)
+        and (old self).keeps_time(world)
+        and next.is_true(world)
+        and next.keeps_time(world) {
+      @is_true(world) and @keeps_time(world)
+    }
   }
 
-  (@to, @end, @length) = (next.to, next.end, @length.followed_by(next.length))
+  (@to, @end) = (next.to, next.end)
+  @length = if @status is :off | :lost {
+    @length.followed_by(next.length)
+  } else {
+    // Adding up the parts would round the drift outward once for each.
+    real_length(@to.elapsed - @from.elapsed, drift, may_have_slept: false)
+  }
 }
 
 // Whether each mark really lies in its window, and is as far from the next as their gap says.
@@ -118,18 +152,34 @@ spec fn are_true(world: World, marks: [Entry], windows: [Window], gaps: [Length]
 }
 
 // Joins the legs that have one status. Leg i runs from mark i to the next, and lasts gaps[i].
-fn join(legs: [Leg], marks: [Entry], windows: [Window], gaps: [Length]) -> List<Stretch> {
+fn join(
+  legs: [Leg],
+  marks: [Entry],
+  windows: [Window],
+  gaps: [Length],
+  drift: Drift,
+) -> List<Stretch> {
   require marks.size == windows.size == legs.size + 1 and gaps.size == legs.size
   proved require every i, leg in legs { leg.end == marks[i + 1] }
+  proved require every i, leg in legs {
+    leg.status is :off | :lost
+      or (leg.boot is :same and is_narrow(gaps[i], marks[i], leg.end, drift))
+  }
 
   claim run_between(result, marks[0], marks[legs.size])
   claim result.last()?.status == legs.last()?.status
+  claim every stretch in result {
+    stretch.status is :off | :lost or is_narrow(stretch.length, stretch.from, stretch.to, drift)
+  }
+
   claim every world: World, duty: Duty, period: Period {
     spent(world, result, duty, period) == history.spent(world, marks[0], legs, duty, period)
   }
 
   claim every world: World {
-    if are_true(world, marks, windows, gaps) {
+    if world.drift == drift
+        and (every i, leg in legs { leg.is_true(marks[i], world) })
+        and are_true(world, marks, windows, gaps) {
       every stretch in result { stretch.is_true(world) }
     }
   }
@@ -153,7 +203,7 @@ fn join(legs: [Leg], marks: [Entry], windows: [Window], gaps: [Length]) -> List<
     }
 
     if edit stretches.last() is some(last) and last.status == stretch.status {
-      last.extend(stretch)
+      last.extend(stretch, drift)
     } else {
       stretches.push(stretch)
     }
@@ -181,7 +231,7 @@ pub fn Timeline.new(log: History, drift: Drift) -> Timeline {
 
   // No number of readings makes a stretch less sure, if the recorder was on throughout.
   claim every stretch in result.stretches {
-    stretch.status is :off | :lost or stretch.is_narrow(drift)
+    stretch.status is :off | :lost or is_narrow(stretch.length, stretch.from, stretch.to, drift)
   }
 
   // The stretches cover the whole log in its order, whatever any clock said.
@@ -199,7 +249,10 @@ pub fn Timeline.new(log: History, drift: Drift) -> Timeline {
   marks = log.marks()
   gaps = List.filled_by(log.legs.size, i => length_of(marks[i], log.legs[i], drift))
   var known = marks.map(reading_of)
-  outvoted = disputes.outvoted(known, gaps, marks.map(mark => Int(mark.startup)))
+  outvoted = disputes.outvoted(
+    known,
+    List.filled_by(log.legs.size, i => gap_to_vote_on(marks[i], log.legs[i], drift)),
+  )
   for position in outvoted { known[position] = Window {} }
   set_aside = outvoted.map(position => marks[position])
 
@@ -236,7 +289,7 @@ pub fn Timeline.new(log: History, drift: Drift) -> Timeline {
 
   leaps = trust.leaps(known).map(((first, second)) => (marks[first], marks[second]))
   Timeline {
-    stretches: join(log.legs, marks, windows, gaps),
+    stretches: join(log.legs, marks, windows, gaps, drift),
     set_aside,
     leaps,
     last_given: log.last_given,

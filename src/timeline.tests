@@ -210,3 +210,28 @@ test "the full drift is allowed for, however close together the readings are" (
     }
   }
 }
+
+test "readings can't outrun the drift by a millisecond of rounding for each" {
+  ticks = [(0, 2), (1566, 0), (2077, 2)].map(((wait_ms, margin)) => Tick {
+    wait_ms,
+    news: :clock(margin),
+  })
+
+  expect Timeline(history_of(ticks, 1647), 1).set_aside.map(entry => entry.label())
+    == ["1.2", "1.4"]
+}
+
+test "but any two may be a whole millisecond out, if the drift allows a fraction of one" {
+  gain = each(-100, 100)
+  var log = History(Entry { startup: 1, number: 1, elapsed: 0, event: :duty(:driving) })
+  for second in 0..=30 {
+    now = real_ns(second * 1000, gain) / 1_000_000
+    event = Event.clock(Reading { earliest: now, latest: now })
+    log.add(Entry { startup: 1, number: second + 2, elapsed: second * 1000, event })
+  }
+
+  placed = Timeline(log, 100)
+  lasted = if gain > 0 { 30_003 } else { 29_997 }
+  expect placed.set_aside.is_empty()
+  expect placed.stretches[0].length == Length { shortest: lasted, longest: lasted }
+}
