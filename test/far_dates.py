@@ -1,0 +1,57 @@
+#!/usr/bin/env python3
+"""Reports on many days and many stretches, which mustn't take the time of one times the other."""
+import datetime
+import os
+import subprocess
+import zlib
+
+DAY = 86_400_000
+IN_1980 = 315_964_800_000
+IN_2027 = 1_798_765_200_000
+
+
+def write_startup(folder, startup, rows):
+    os.makedirs(folder, exist_ok=True)
+    with open(f"{folder}/{startup:06}.log", "w") as file:
+        for number, (ms, event) in enumerate([(0, f'{{"start":"boot {startup}"}}')] + rows, 1):
+            body = f'{{"startup":{startup},"number":{number},"elapsed":{ms},"event":{event}}}'
+            file.write(f"{zlib.crc32(body.encode()):08x} {body}\n")
+
+
+def clock(earliest, latest):
+    return f'{{"clock":{{"earliest":{earliest},"latest":{latest}}}}}'
+
+
+def duty(is_driving):
+    return '{"duty":"driving"}' if is_driving else '{"duty":"rest"}'
+
+
+def run(*args):
+    """Returns how the command ended, and its seconds of processor time."""
+    before = sum(os.times()[2:4])
+    result = subprocess.run([os.environ["PROGRAM"], *args], capture_output=True, timeout=60)
+    return result, sum(os.times()[2:4]) - before
+
+
+def check_half_year():
+    """The duty lapses each minute for half a year, and the first reading says 1980."""
+    rows = []
+    for minute in range(22 * 60):
+        rows.append((minute * 60_010, duty(minute < 540)))
+        rows += [(minute * 60_010 + i * 10_000, '"alive"') for i in range(1, 6)]
+    for day in range(183):
+        now = IN_2027 + day * DAY if day else IN_1980
+        write_startup("log", day + 1, [(0, clock(now, now + 2000))] + rows)
+
+    for last_day, options in ("2027-07-02", []), ("9999-12-31", ["--to", "9999-12-31"]):
+        report, _ = run("report", "log", "--lapse", "1m", *options)
+        assert report.returncode == 3 and b"over 366 days apart" in report.stderr, report.stderr
+
+        days = (datetime.date.fromisoformat(last_day) - datetime.date(1980, 1, 6)).days + 1
+        busy = b"  7:29:57 to 7:30:03  10:49:56 to 10:50:04  5:39:53 to 5:40:07\n"
+        idle = b"  0:00:00             0:00:00               24:00:00\n"
+        assert report.stdout.count(busy) == 183, report.stdout[:1000]
+        assert report.stdout.count(idle) == days - 183, report.stdout[:1000]
+
+
+check_half_year()
