@@ -1,6 +1,7 @@
 #!/usr/bin/env python3
 """Reports on many days and many stretches, which mustn't take the time of one times the other."""
 import datetime
+import itertools
 import os
 import subprocess
 import zlib
@@ -54,4 +55,27 @@ def check_half_year():
         assert report.stdout.count(idle) == days - 183, report.stdout[:1000]
 
 
+def check_every_dating():
+    """However well each boot is dated, the time is about that of the days plus the stretches."""
+    changes = [(n * 5000, duty(n % 2 == 0)) for n in range(10_000)]
+    all_days = "--from", "1975-01-01", "--to", "2100-01-01"
+    write_startup("quiet", 1, changes[:2])
+    _, for_days = run("report", "quiet", *all_days)
+
+    # Each boot has an exact reading, one that's ten years wide, or none.
+    for widths in itertools.product([0, 3650 * DAY, None], repeat=3):
+        for boot, width in enumerate(widths):
+            now = IN_1980 + boot * (IN_2027 - IN_1980)
+            readings = [] if width is None else [(0, clock(now, now + width))]
+            write_startup("busy", boot + 1, readings + changes)
+
+        _, for_stretches = run("report", "busy", "--from", "2027-01-01", "--to", "2027-01-01")
+        report, for_both = run("report", "busy", *all_days)
+        assert b"\n2100-01-01 " in report.stdout, report.stderr
+        assert for_both < 5 * (for_days + for_stretches) + 0.5, (
+            f"{widths}: {for_both:.2f} s, against {for_days:.2f} s plus {for_stretches:.2f} s"
+        )
+
+
+check_every_dating()
 check_half_year()
