@@ -50,7 +50,7 @@ The exit code is 0 for success, 1 for a failure and 2 for a wrong command line. 
 
 That last warning usually means that the receiver was years out, so that some driving is listed under the wrong days. Run the command again with `--trust-from` or `--trust-to`. **A wrong reading that passes these checks and the vote is still believed,** as when the receiver is only months out for the first boot, or years out for the whole log and no trusted days are given. Only the readings that win within their own startup get a vote on the whole log, but **a receiver that's wrong for most of a startup can still win.**
 
-Half a year of log is about 115 MB, and takes half a second and as much memory for `report` or `shifts`.
+Half a year of log is about 115 MB, and takes half a second and as much memory for `report` or `shifts`. A report's time grows with its days plus its stretches, and one that runs to the year 9999 takes a few seconds.
 
 ## Shifts and the driving limits
 
@@ -139,6 +139,7 @@ They say that the bounds and verdicts are true, but an answer could be too cauti
 - That a verdict is `unsure` only when it should be, and that every piece that's over is named with its full amount, are tested against a slow model. Giving each column its options, choosing shifts by `--from` and `--to`, and filling in their rows and lines are tested on examples. The verdicts printed for generated trips are compared with what a driver really did, who drove, rested and worked in the unknown time.
 - That `--ready` only adds its line, whichever days are listed, and that the line shows the whole of the rest that ends the timeline, are tested on generated trips. So is noticing an unreadable end, with bytes changed, cut and added. The line's rounding and wording are tested on examples too.
 - Choosing which readings to outvote is tested against comparing every pair, and on generated trips whose receiver is always right, or mostly right in each startup. Every report and timeline also checks that the readings it uses can all be true, and would stop if they couldn't.
+- That a day's totals are just those of adding up every stretch is tested against a slow model. The report's speed is tested in the built program, on logs that are dated exactly, vaguely or not at all.
 - How narrow the other bounds are is tested on examples that were worked out by hand.
 - The proofs count whole milliseconds, so they leave out drift that comes to a fraction of one between two entries. That those fractions are allowed for in full is tested, on generated entries that are close together.
 - The socket and signals are tested on a simulated kernel and a real one. Sleep is only tested on a simulated one.

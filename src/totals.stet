@@ -11,6 +11,50 @@ pub data Amount { least: Int, most: Int }
 
 pub data Totals { driving: Amount, rest: Amount, unknown: Amount }
 
+// A timeline's stretches, with running totals, so that a day needn't look at all of them.
+pub type Ledger { pub readonly stretches: [Stretch], driving: List<Int>, rest: List<Int> }
+  claim are_running_totals(@driving, @stretches, :driving)
+  claim are_running_totals(@rest, @stretches, :rest)
+
+// Whether each stretch of the duty adds its longest length to the total, and no other adds any.
+spec fn are_running_totals(running: [Int], stretches: [Stretch], duty: Duty) -> Bool {
+  running.size == stretches.size + 1 and every i, stretch in stretches {
+    if stretch.status.counts_as(duty) {
+      stretch.length.longest is some(longest) and running[i + 1] == running[i] + longest
+    } else {
+      running[i + 1] == running[i]
+    }
+  }
+}
+
+fn running_totals(stretches: [Stretch], duty: Duty) -> List<Int> {
+  claim are_running_totals(result, stretches, duty)
+
+  var running: List<Int> = [0]
+  for i, stretch in stretches {
+    longest = if stretch.status == history.status_of(duty) { stretch.length.longest } else { 0 }
+    running.push(running[i] + (longest else panic("the recorder times all driving and rest")))
+  }
+
+  running
+}
+
+pub fn Ledger.new(stretches: [Stretch]) -> Ledger {
+  claim result.stretches == stretches
+
+  Ledger {
+    stretches,
+    driving: running_totals(stretches, :driving),
+    rest: running_totals(stretches, :rest),
+  }
+}
+
+// Whether the stretches really happened as shown, one straight after another.
+spec fn are_true(world: World, stretches: [Stretch]) -> Bool {
+  (every stretch in stretches { stretch.is_true(world) })
+    and every i in 1..stretches.size { stretches[i - 1].to == stretches[i].from }
+}
+
 spec fn Amount.allows(self, amount: Int) -> Bool { @least <= amount <= @most }
 
 spec fn Day.overlap(self, start: Int, end: Int) -> Int {
@@ -38,7 +82,7 @@ fn Day.share_of(self, stretch: Stretch) -> Amount {
   Amount { least: max(least, 0), most: max(most, 0) }
 }
 
-fn Day.spent(self, stretches: [Stretch], duty: Duty) -> Amount {
+fn Day.add_shares(self, stretches: [Stretch], duty: Duty) -> Amount {
   claim every world: World {
     if every stretch in stretches { stretch.is_true(world) } {
       result.allows(timeline.spent(world, stretches, duty, @period()))
@@ -56,15 +100,120 @@ fn Day.spent(self, stretches: [Stretch], duty: Duty) -> Amount {
   total
 }
 
-// All of the day that isn't recorded driving or rest is unknown, even before or after the log.
-pub fn Day.totals(self, stretches: [Stretch]) -> Totals {
+// Earliest times never go back from one stretch to the next, and nor do latest ones. So those that
+// may reach the day lie together, and so do the vague ones among them, which could also lie wholly
+// before it or wholly after it. Only the others are visited. Each would touch the day if all came
+// at their earliest, or at their latest, so the visits grow with the days plus the stretches.
+fn Day.spent(self, stretches: [Stretch], running: [Int], duty: Duty) -> Amount {
+  proved require are_running_totals(running, stretches, duty)
   claim every world: World {
-    driven = timeline.spent(world, stretches, :driving, @period())
-    rested = timeline.spent(world, stretches, :rest, @period())
+    if are_true(world, stretches) {
+      result.allows(timeline.spent(world, stretches, duty, @period()))
+    }
+  }
+
+  claim if stretches.all(stretch => not stretch.status.counts_as(duty)) {
+    result.least == 0 and result.most == 0
+  }
+
+  first = stretches.partition_point(stretch => stretch.end.latest is some(ms) and ms <= @start)
+  end = first + stretches[first..].partition_point(
+    stretch => not (stretch.start.earliest is some(ms) and ms >= @end)
+  )
+  first_vague = first + stretches[first..end].partition_point(
+    stretch => stretch.start.latest is some(ms) and ms < @end
+  )
+  end_vague = first_vague + stretches[first_vague..end].partition_point(
+    stretch => not (stretch.end.earliest is some(ms) and ms > @start)
+  )
+
+  before = @add_shares(stretches[first..first_vague], duty)
+  after = @add_shares(stretches[end_vague..end], duty)
+  vague = running[end_vague] - running[first_vague]
+
+  proof totals_stay(running, stretches, duty, first_vague, end_vague)
+  prove every world: World {
+    if are_true(world, stretches) {
+      before.least + after.least
+        <= timeline.spent(world, stretches, duty, @period())
+        <= before.most + vague + after.most
+    }
+  } by {
+    earlier_ones_miss(world, stretches, duty, @period(), first)
+    later_ones_miss(world, stretches, duty, @period(), end)
+    totals_cover(world, running, stretches, duty, @period(), first_vague, end_vague)
+    prove before.allows(timeline.spent(world, stretches[first..first_vague], duty, @period()))
+    prove after.allows(timeline.spent(world, stretches[end_vague..end], duty, @period()))
+  }
+
+  Amount { least: before.least + after.least, most: before.most + vague + after.most }
+}
+
+proof fn earlier_ones_miss(
+  world: World,
+  stretches: [Stretch],
+  duty: Duty,
+  period: Period,
+  end: Int,
+) {
+  require are_true(world, stretches) and 0 <= end <= stretches.size
+  require end == 0 or world.time_of(stretches[end - 1].to) <= period.start
+  claim timeline.spent(world, stretches[..end], duty, period) == 0
+
+  if end > 0 { earlier_ones_miss(world, stretches, duty, period, end - 1) }
+}
+
+proof fn later_ones_miss(
+  world: World,
+  stretches: [Stretch],
+  duty: Duty,
+  period: Period,
+  first: Int,
+) {
+  require are_true(world, stretches) and 0 <= first <= stretches.size
+  require first == stretches.size or world.time_of(stretches[first].from) >= period.end
+  claim timeline.spent(world, stretches[first..], duty, period) == 0
+
+  if first < stretches.size { later_ones_miss(world, stretches, duty, period, first + 1) }
+}
+
+proof fn totals_cover(
+  world: World,
+  running: [Int],
+  stretches: [Stretch],
+  duty: Duty,
+  period: Period,
+  first: Int,
+  end: Int,
+) {
+  require are_true(world, stretches) and are_running_totals(running, stretches, duty)
+  require 0 <= first <= end <= stretches.size
+  claim 0
+    <= timeline.spent(world, stretches[first..end], duty, period)
+    <= running[end] - running[first]
+
+  if first < end {
+    totals_cover(world, running, stretches, duty, period, first, end - 1)
+  }
+}
+
+proof fn totals_stay(running: [Int], stretches: [Stretch], duty: Duty, first: Int, end: Int) {
+  require are_running_totals(running, stretches, duty) and 0 <= first <= end <= stretches.size
+  claim if stretches.all(stretch => not stretch.status.counts_as(duty)) {
+    running[end] == running[first]
+  }
+
+  if first < end { totals_stay(running, stretches, duty, first, end - 1) }
+}
+
+// All of the day that isn't recorded driving or rest is unknown, even before or after the log.
+pub fn Day.totals(self, ledger: Ledger) -> Totals {
+  claim every world: World {
+    driven = timeline.spent(world, ledger.stretches, :driving, @period())
+    rested = timeline.spent(world, ledger.stretches, :rest, @period())
 
     // Real stretches don't overlap, so they can't add up to more than the day.
-    if (every stretch in stretches { stretch.is_true(world) })
-        and driven + rested <= @end - @start {
+    if are_true(world, ledger.stretches) and driven + rested <= @end - @start {
       result.driving.allows(driven)
         and result.rest.allows(rested)
         and result.unknown.allows(@end - @start - driven - rested)
@@ -72,12 +221,12 @@ pub fn Day.totals(self, stretches: [Stretch]) -> Totals {
   }
 
   // Nothing but recorded rest is ever credited as rest, even as a possibility.
-  claim if stretches.all(stretch => stretch.status is not :rest) {
+  claim if ledger.stretches.all(stretch => stretch.status is not :rest) {
     result.rest.least == 0 and result.rest.most <= 0
   }
 
-  driving = @spent(stretches, :driving)
-  rest = @spent(stretches, :rest)
+  driving = @spent(ledger.stretches, ledger.driving, :driving)
+  rest = @spent(ledger.stretches, ledger.rest, :rest)
   Totals {
     driving: Amount { ..driving, most: min(driving.most, @length() - rest.least) },
     rest: Amount { ..rest, most: min(rest.most, @length() - driving.least) },
@@ -102,8 +251,10 @@ proof fn nothing_counts_twice(world: World, log: [Entry], lapse: Duration?, peri
 // From a log's entries to a day's totals: what was really recorded lies within what's worked out.
 pub proof fn totals_are_true(world: World, log: History, drift: Drift, day: Day) {
   require world.drift == drift
-  claim if Timeline(log, drift) returns placed and placed.is_about(world, log) {
-    shown = day.totals(placed.stretches)
+  claim if Timeline(log, drift) returns placed
+      and placed.is_about(world, log)
+      and Ledger(placed.stretches) returns ledger {
+    shown = day.totals(ledger)
     driven = world.recorded(log.entries, log.lapse, :driving, day.period())
     rested = world.recorded(log.entries, log.lapse, :rest, day.period())
     shown.driving.allows(driven)

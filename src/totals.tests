@@ -23,7 +23,7 @@ fn sliding(status: Status, earliest: Int?, latest: Int?, length: Int) -> Stretch
 }
 
 fn driven(earliest: Int?, latest: Int?, length: Int) -> (Int, Int) {
-  driving = short_day.totals([sliding(:driving, earliest, latest, length)]).driving
+  driving = short_day.totals(Ledger([sliding(:driving, earliest, latest, length)])).driving
   (driving.least, driving.most)
 }
 
@@ -45,7 +45,8 @@ test "a stretch with no date may be in any day that isn't ruled out" {
 }
 
 test "time off is unknown, and so is time outside the log" {
-  expect short_day.totals([sliding(:rest, 110, 110, 10), sliding(:off, 120, 120, 50)]) == Totals {
+  stretches = [sliding(:rest, 110, 110, 10), sliding(:off, 120, 120, 50)]
+  expect short_day.totals(Ledger(stretches)) == Totals {
     driving: Amount { least: 0, most: 0 },
     rest: Amount { least: 10, most: 10 },
     unknown: Amount { least: 90, most: 90 },
@@ -60,11 +61,50 @@ test "each day of a simulated trip has its true totals within those shown" (step
   length = 24h.ms()
   for start in 1_799_900_000_000..=trip.facts[trip.facts.size - 1].at by length {
     day = Day { start, end: start + length }
-    shown = day.totals(stretches)
+    shown = day.totals(Ledger(stretches))
     driving = trip.recorded(:driving, day.start, day.end)
     rest = trip.recorded(:rest, day.start, day.end)
     expect 0 <= shown.driving.least <= driving <= shown.driving.most <= length
     expect 0 <= shown.rest.least <= rest <= shown.rest.most <= length
     expect 0 <= shown.unknown.least <= length - driving - rest <= shown.unknown.most <= length
+  }
+}
+
+// A slow model, which looks at every stretch.
+fn Day.plain_totals(self, stretches: [Stretch]) -> Totals {
+  (driving, rest) = (@add_shares(stretches, :driving), @add_shares(stretches, :rest))
+  length = @end - @start
+  Totals {
+    driving: Amount { least: driving.least, most: min(driving.most, length - rest.least) },
+    rest: Amount { least: rest.least, most: min(rest.most, length - driving.least) },
+    unknown: Amount {
+      least: max(length - driving.most - rest.most, 0),
+      most: length - driving.least - rest.least,
+    },
+  }
+}
+
+type Minutes = Int where 0 <= it <= 900
+
+test "a day's totals are those of every stretch, wherever midnight falls" (
+  turns: List<(Duty, Minutes, Step)>,
+) {
+  var steps = List<Step>()
+  for (duty, minutes, mishap) in turns { steps.append([:change(duty), :go_on(minutes), mishap]) }
+  stretches = Timeline(Trip(steps).history(), trips.drift).stretches
+  ledger = Ledger(stretches)
+
+  var edges: List<Int> = [0]
+  for Stretch { end, .. } in stretches {
+    edges.append([end.earliest, end.latest].filter_map(ms => ms))
+  }
+
+  for edge in edges {
+    for length in [0, 1h.ms(), 24h.ms()] {
+      for start in [edge - length, edge - length + 1, edge - length / 2, edge - 1, edge] {
+        day = Day { start, end: start + length }
+        expect day.totals(ledger) == day.plain_totals(stretches)
+      }
+    }
   }
 }

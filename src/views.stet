@@ -6,7 +6,7 @@ import ./placement { Length, Window }
 import ./readiness { Readiness }
 import ./shifts
 import ./timeline { Stretch }
-import ./totals { Amount, Day }
+import ./totals { Amount, Day, Ledger }
 import ./truth { World }
 import ./verdicts { Piece, Rule, Verdict }
 
@@ -157,8 +157,9 @@ fn undated_note(stretches: [Stretch]) -> Text {
 
 pub fn daily_table(stretches: [Stretch], home: Zone, from: Date?, to: Date?) -> Text {
   var rows: List<List<Text>> = [["day", "driving", "rest", "unknown"]]
+  ledger = Ledger(stretches)
   for date in dates_to_list(stretches, home, from, to) {
-    day = day_of(date, home).totals(stretches)
+    day = day_of(date, home).totals(ledger)
     rows.push(["{date}", total_text(day.driving), total_text(day.rest), total_text(day.unknown)])
   }
 
