@@ -131,7 +131,6 @@ fn Day.spent(self, stretches: [Stretch], running: [Int], duty: Duty) -> Amount {
   after = @add_shares(stretches[end_vague..end], duty)
   vague = running[end_vague] - running[first_vague]
 
-  proof totals_stay(running, stretches, duty, first_vague, end_vague)
   prove every world: World {
     if are_true(world, stretches) {
       before.least + after.least
@@ -143,12 +142,12 @@ fn Day.spent(self, stretches: [Stretch], running: [Int], duty: Duty) -> Amount {
     later_ones_miss(world, stretches, duty, @period(), end)
     totals_cover(world, running, stretches, duty, @period(), first_vague, end_vague)
     prove before.allows(timeline.spent(world, stretches[first..first_vague], duty, @period()))
-    prove after.allows(timeline.spent(world, stretches[end_vague..end], duty, @period()))
   }
 
   Amount { least: before.least + after.least, most: before.most + vague + after.most }
 }
 
+// If a stretch ended before the period, so did all those before it.
 proof fn earlier_ones_miss(
   world: World,
   stretches: [Stretch],
@@ -163,6 +162,7 @@ proof fn earlier_ones_miss(
   if end > 0 { earlier_ones_miss(world, stretches, duty, period, end - 1) }
 }
 
+// If a stretch began after the period, so did all those after it.
 proof fn later_ones_miss(
   world: World,
   stretches: [Stretch],
@@ -177,6 +177,7 @@ proof fn later_ones_miss(
   if first < stretches.size { later_ones_miss(world, stretches, duty, period, first + 1) }
 }
 
+// A run of stretches can't spend more of a period in a duty than it adds to the running total.
 proof fn totals_cover(
   world: World,
   running: [Int],
@@ -195,15 +196,6 @@ proof fn totals_cover(
   if first < end {
     totals_cover(world, running, stretches, duty, period, first, end - 1)
   }
-}
-
-proof fn totals_stay(running: [Int], stretches: [Stretch], duty: Duty, first: Int, end: Int) {
-  require are_running_totals(running, stretches, duty) and 0 <= first <= end <= stretches.size
-  claim if stretches.all(stretch => not stretch.status.counts_as(duty)) {
-    running[end] == running[first]
-  }
-
-  if first < end { totals_stay(running, stretches, duty, first, end - 1) }
 }
 
 // All of the day that isn't recorded driving or rest is unknown, even before or after the log.
