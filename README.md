@@ -14,9 +14,11 @@ Build it with `stet release -o out/dutylog`, and put out/ on the PATH.
     dutylog clock log 2027-03-01T19:00:00Z --accuracy 2s
     kill $!
 
-`record` keeps its log in the folder that it's given. Have the init system start it at boot, and again if it exits. It saves a heartbeat after ten quiet seconds, and on SIGPWR as soon as no command is waiting. SIGTERM stops it cleanly.
+`record` keeps its log in the folder that it's given. **Nothing else belongs in that folder,** since a file with a name like `20270301.log` is taken for a startup. If a relative path is refused, such as one that's very long or begins with `@`, give it as an absolute one.
 
-`drive`, `rest` and `clock` are for the dashboard and the GPS receiver to call. They reach the recorder by a socket in that folder, and print a line such as `saved 1.2` (startup 1, entry 2) once the entry is on the disk. If one fails, call it again, with a fresh time for `clock`: the old duty may stand until you do. **Give the duty again after each start and each sleep,** since the time is unknown until you do. Repeating it every minute lets the office use `--lapse`, but let one `drive` or `rest` end before you start the next, or they may be saved in either order.
+Have the init system start the recorder at boot, and again if it exits. It saves a heartbeat after ten quiet seconds, and on SIGPWR as soon as no command is waiting. SIGTERM stops it cleanly.
+
+`drive`, `rest` and `clock` are for the dashboard and the GPS receiver to call. They reach the recorder by a socket in that folder, and print a line such as `saved 1.2` (startup 1, entry 2) once the entry is on the disk. If one fails, call it again, with a fresh time for `clock`: the old duty may stand until you do. **Give the duty again after each start, each sleep and any failed command,** even a `clock`, since the time may be unknown until you do. Repeating it every minute lets the office use `--lapse`, but let one `drive` or `rest` end before you start the next, or they may be saved in either order.
 
 ## In the office
 
