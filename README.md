@@ -94,7 +94,7 @@ Drift is allowed for, so a rest that the truck counted as just ten hours may not
     Not ready: rest has to be given again.
     Not ready: the end of the log can't be read.
 
-The driver is ready if the log ends in a rest that has surely lasted as long as `--long-rest`. If not, `until` is the last entry's latest time plus what's to go, and is left out if that entry has no latest time. The third form is for a log whose last duty given is driving, or that has no duty at all. The fourth is for one whose last duty given is rest, but that ends in unknown time of any kind, unless its last entry is itself a `rest`.
+The driver is ready if the log ends in a rest that has surely lasted as long as `--long-rest`. If not, `until` is the last entry's latest time plus what's to go, and is left out if that entry has no latest time. That time only comes if the recorder stays on, so it won't if the last entry is a clean stop. The third form is for a log whose last duty given is driving, or that has no duty at all. The fourth is for one whose last duty given is rest, but that ends in unknown time of any kind, unless its last entry is itself a `rest`.
 
 The last form comes ahead of all the others. It's for a newest file that has no good entry, or has anything after its last good entry's line, since that may have been a `drive`. `--from` and `--to` don't change the line, and it doesn't change the exit code.
 
