@@ -1,42 +1,12 @@
 // These tests run the office's commands on logs whose answers were worked out by hand.
 import time
-import server/scenarios { CommandResult, read_file, remove_file, run_command, write_file }
-import ./entries { Entry, Event, Reading }
-import ./logs
-import ./main
-import ./zones
+import server/scenarios { CommandResult, remove_file, run_command, write_file }
+import ./entries { Event }
+import ./office/helpers {
+  clock, damage_startup, install_chicago_zone, rows_of, with_night, with_office, write_startup,
+}
 
 with scenarios
-
-fn clock(text: Str, accuracy: Duration = 1s) -> Event {
-  ms = (time.parse(text) else panic("not a time")).ms()
-  :clock(Reading { earliest: ms - accuracy.ms(), latest: ms + accuracy.ms() })
-}
-
-fn write_startup(startup: Int, events: [(Duration, Event)]) {
-  var lines = ""
-  for i, (elapsed, event) in events {
-    lines.add("{Entry { startup, number: i + 1, elapsed: elapsed.ms(), event }.line()}\n")
-  }
-
-  write_file("log/{logs.file_name(startup)}", lines)
-}
-
-// A night with two power cuts, and no clock reading between them.
-fn with_night(scene: fn()) {
-  scenarios.run(main.main, autostart: false, () => {
-    write_startup(1, [
-      (0s, :start("a")),
-      (1m, :duty(:driving)),
-      (1h, clock("2027-03-01T19:00:00Z")),
-      (3h, :duty(:rest)),
-      (4h, :alive),
-    ])
-    write_startup(2, [(0s, :start("b")), (1m, :duty(:driving)), (91m, :alive)])
-    write_startup(3, [(0s, :start("c")), (1m, :duty(:rest)), (2h, clock("2027-03-02T03:00:00Z"))])
-    scene()
-  })
-}
 
 test "the timeline places the boot that had no reading between its neighbors" {
   with_night(() => {
@@ -68,7 +38,7 @@ test "drift is allowed for by default, and rounded outward" {
 
 test "damage, a missing startup and contradicted readings are each reported" {
   with_night(() => {
-    write_file("log/000001.log", (read_file("log/000001.log") else "").replace("driving", "rest"))
+    damage_startup(1, saved => saved.replace("driving", "rest"))
     remove_file("log/000002.log")
     write_startup(4, [(0s, :start("d")), (1m, clock("2007-07-17T03:00:00Z"))])
     shown = run_command("timeline log")
@@ -106,79 +76,91 @@ test "driving that may have crossed midnight is a range on both days" {
   })
 }
 
-fn report_rows(options: Str) -> List<Text> {
-  report = run_command("report log --drift 0 {options}").stdout
-  report.lines().filter(line => line.has(':')).map(line => line.words().list().join(" "))
+fn report(options: Str = "") -> CommandResult { run_command("report log --drift 0 {options}") }
+
+// Returns the amount in the note below the report, if it has that note.
+fn undated_driving(shown: CommandResult) -> Text? {
+  note = "Driving that no clock reading can date, and that may fall on other days: "
+  "{try (try shown.stdout.lines().last()).strip_prefix(note)}"
+}
+
+fn expect_report(options: Str, rows: [List<Text>], undated: Text? = none) {
+  shown = report(options)
+  expect rows_of(shown) == rows and undated_driving(shown) == undated
 }
 
 test "the office can choose the days, even outside the log" {
   with_night(() => {
-    expect report_rows("--from 2027-03-02") == report_rows("")[1..]
-    expect report_rows("--to 2027-03-01") == report_rows("")[..1]
-    expect report_rows("--to 2020-01-01") == ["2020-01-01 0:00:00 0:00:00 24:00:00"]
-    expect report_rows("--from 9999-12-31") == ["9999-12-31 0:00:00 0:00:00 24:00:00"]
+    both = rows_of(report())
+    expect_report("--from 2027-03-02", both[1..])
+    expect_report("--to 2027-03-01", both[..1])
+    expect_report("--to 2020-01-01", [["2020-01-01", "0:00:00", "0:00:00", "24:00:00"]])
+    expect_report("--from 9999-12-31", [["9999-12-31", "0:00:00", "0:00:00", "24:00:00"]])
     expect run_command("report log --from 2027-03-02 --to 2027-03-01").exit_code == 2
   })
 }
 
 test "driving with no date is reported, and gets its date when a reading arrives" {
-  scenarios.run(main.main, autostart: false, () => {
+  with_office(() => {
     morning: List<(Duration, Event)> = [
       (0s, :start("a")),
       (0s, :duty(:driving)),
       (2h, :duty(:rest)),
     ]
     write_startup(1, morning)
-    expect report_rows("")
-      == ["Driving that no clock reading can date, and that may fall on other days: 2:00:00"]
+    expect_report("", [], undated: "2:00:00")
 
     write_startup(1, morning + [(3h, clock("2027-03-01T12:00:00Z"))])
-    expect report_rows("") == ["2027-03-01 2:00:00 1:00:00 21:00:00"]
+    expect_report("", [["2027-03-01", "2:00:00", "1:00:00", "21:00:00"]])
   })
 }
 
 test "driving in a last boot with no reading may be on any later day, and is in the note" {
   with_night(() => {
     write_startup(4, [(0s, :start("d")), (0s, :duty(:driving)), (2h, :alive)])
-    note = "Driving that no clock reading can date, and that may fall on other days: 2:00:00"
-    expect report_rows("").last() == note
-    expect report_rows("--from 2030-01-01")
-      == ["2030-01-01 0:00:00 to 2:00:00 0:00:00 22:00:00 to 24:00:00", note]
+    expect undated_driving(report()) == "2:00:00"
+    expect_report(
+      "--from 2030-01-01",
+      [["2030-01-01", "0:00:00 to 2:00:00", "0:00:00", "22:00:00 to 24:00:00"]],
+      undated: "2:00:00",
+    )
   })
 }
 
 test "so may driving in a first boot with no reading, on any earlier day" {
-  scenarios.run(main.main, autostart: false, () => {
+  with_office(() => {
     write_startup(1, [(0s, :start("a")), (0s, :duty(:driving)), (2h, :alive)])
     write_startup(2, [(0s, :start("b")), (0s, clock("2027-03-01T12:00:00Z"))])
-    expect report_rows("") == [
-      "2027-03-01 0:00:00 to 2:00:00 0:00:00 22:00:00 to 24:00:00",
-      "Driving that no clock reading can date, and that may fall on other days: 2:00:00",
-    ]
+    expect_report(
+      "",
+      [["2027-03-01", "0:00:00 to 2:00:00", "0:00:00", "22:00:00 to 24:00:00"]],
+      undated: "2:00:00",
+    )
   })
 }
 
 test "the report lists every day that a stretch could reach" {
-  scenarios.run(main.main, autostart: false, () => {
+  with_office(() => {
     write_startup(1, [
       (0s, :start("a")),
       (0s, :duty(:driving)),
       (24h, clock("2027-03-02T00:00:00Z")),
     ])
-    expect report_rows("").map(row => row.first_bytes(10)).join(" ")
-      == "2027-02-28 2027-03-01 2027-03-02"
+    expect rows_of(report()).map(row => row[0]) == ["2027-02-28", "2027-03-01", "2027-03-02"]
+    expect undated_driving(report()) is none
 
     write_startup(1, [
       (0s, :start("a")),
       (0s, :duty(:driving)),
       (1h, clock("2027-03-01T23:59:59.5Z")),
     ])
-    expect report_rows("").map(row => row.first_bytes(10)).join(" ") == "2027-03-01 2027-03-02"
+    expect rows_of(report()).map(row => row[0]) == ["2027-03-01", "2027-03-02"]
+    expect undated_driving(report()) is none
   })
 }
 
 test "both commands allow for all the drift that the office gives" {
-  scenarios.run(main.main, autostart: false, () => {
+  with_office(() => {
     write_startup(1, [(0s, :start("a")), (0s, :duty(:driving)), (10h, :stop)])
     command = each("timeline", "report")
     expect run_command("{command} log --drift 100000").stdout.contains("9:00:00 to 11:00:00")
@@ -205,7 +187,7 @@ test "a file that has lost all of its bytes is reported" {
 
 // The receiver is 1,024 weeks behind for the first boot of 2027-03-01, and right for the second.
 fn with_rollover(scene: fn()) {
-  scenarios.run(main.main, autostart: false, () => {
+  with_office(() => {
     write_startup(1, [
       (20s, :start("b1")),
       (1m, clock("2007-07-16T06:00:00Z", 0s)),
@@ -239,7 +221,7 @@ test "the office is warned when a boot's driving is dated years before the next 
 }
 
 test "readings are too far apart by a millisecond over 366 days, between their nearest times" {
-  scenarios.run(main.main, autostart: false, () => {
+  with_office(() => {
     (second, exit_code) = each(("2028-03-01T06:00:02Z", 0), ("2028-03-01T06:00:02.001Z", 3))
     write_startup(1, [(0s, :start("a")), (1m, clock("2027-03-01T06:00:00Z"))])
     write_startup(2, [(0s, :start("b")), (1m, clock(second))])
@@ -248,7 +230,7 @@ test "readings are too far apart by a millisecond over 366 days, between their n
 }
 
 test "each leap between readings in use is warned of, and an outvoted one doesn't bridge it" {
-  scenarios.run(main.main, autostart: false, () => {
+  with_office(() => {
     write_startup(1, [
       (0s, :start("a")),
       (1h, clock("2027-03-01T06:00:00Z")),
@@ -285,7 +267,7 @@ test "the office can then rule out the wrong years, and the driving comes back" 
 }
 
 test "readings outside the trusted days can't outvote one inside them" {
-  scenarios.run(main.main, autostart: false, () => {
+  with_office(() => {
     write_startup(1, [
       (20s, :start("b1")),
       (1m, clock("2027-03-01T06:00:00Z")),
@@ -312,8 +294,8 @@ test "readings outside the trusted days can't outvote one inside them" {
 }
 
 test "a reading that touches the trusted days is kept whole, and 366 days get no warning" {
-  scenarios.run(main.main, autostart: false, () => {
-    write_file("/usr/share/zoneinfo/America/Chicago", zones.fixed("CST", -6h))
+  with_office(() => {
+    install_chicago_zone()
     write_startup(1, [
       (20s, :start("b1")),
       (1m, clock("2027-03-01T05:59:00Z", 1m)),
@@ -343,8 +325,8 @@ test "a reading that touches the trusted days is kept whole, and 366 days get no
 }
 
 test "the trusted days begin and end at midnight in the office's zone, to the millisecond" {
-  scenarios.run(main.main, autostart: false, () => {
-    write_file("/usr/share/zoneinfo/America/Chicago", zones.fixed("CST", -6h))
+  with_office(() => {
+    install_chicago_zone()
     (now, exit_code) = each(
       ("2027-02-28T23:59:58.999-06:00", 3),
       ("2027-02-28T23:59:59-06:00", 0),
@@ -382,7 +364,7 @@ test "a wrong command line names the options at fault" {
 
 // The dashboard goes quiet once in a rest, and again while driving.
 fn with_quiet_dashboard(scene: fn()) {
-  scenarios.run(main.main, autostart: false, () => {
+  with_office(() => {
     write_startup(1, [
       (20s, :start("b1")),
       (1m, clock("2027-03-01T06:00:00Z", 0s)),
@@ -439,7 +421,7 @@ test "lapsed time is unknown in the report" {
 }
 
 test "a lapse is exact, whatever the drift, and a late repeat doesn't count backward" {
-  scenarios.run(main.main, autostart: false, () => {
+  with_office(() => {
     write_startup(1, [(1m, :duty(:rest)), (6m, each(Event.alive, Event.duty(:rest)))])
     (lapse, has_lapsed) = each(("5m", false), ("299999ms", true), ("299999999us", true))
     shown = run_command("timeline log --drift {each(0, 100_000)} --lapse {lapse}").stdout
@@ -450,7 +432,7 @@ test "a lapse is exact, whatever the drift, and a late repeat doesn't count back
 
 // The second shift has twelve hours of driving over midnight, and the third is at every limit.
 fn with_three_days(scene: fn()) {
-  scenarios.run(main.main, autostart: false, () => {
+  with_office(() => {
     write_startup(1, [
       (20s, :start("b1")),
       (20s, clock("2027-03-01T08:00:00Z", 0s)),
@@ -472,8 +454,7 @@ fn with_three_days(scene: fn()) {
 
 // Returns the first entry of each shift that's listed.
 fn listed_shifts(options: Str) -> Text {
-  shown = run_command("shifts log {options}")
-  shown.stdout.cut_text("\n\n").0.lines()[1..].map(line => line.cut(' ').0).join(" ")
+  rows_of(run_command("shifts log {options}")).map(row => row[0]).join(" ")
 }
 
 test "a rest ends a shift only if it surely lasted as long as --long-rest" {
@@ -486,8 +467,8 @@ test "a rest ends a shift only if it surely lasted as long as --long-rest" {
 }
 
 test "a shift is listed if it may reach the days asked for, to the millisecond" {
-  scenarios.run(main.main, autostart: false, () => {
-    write_file("/usr/share/zoneinfo/America/Chicago", zones.fixed("CST", -6h))
+  with_office(() => {
+    install_chicago_zone()
     (began, days, listed) = each(
       ("2027-03-01T22:59:58.999-06:00", "--from 2027-03-02", ""),
       ("2027-03-01T22:59:59-06:00", "--from 2027-03-02", "1.1"),
@@ -500,7 +481,7 @@ test "a shift is listed if it may reach the days asked for, to the millisecond" 
 }
 
 test "a missing bound leaves no shift out, but the other bound still can" {
-  scenarios.run(main.main, autostart: false, () => {
+  with_office(() => {
     write_startup(1, [(0s, :start("a"))])
     write_startup(2, [(0s, :start("b")), (0s, :duty(:rest)), (11h, clock("2027-03-01T12:00:00Z"))])
     write_startup(3, [(0s, :start("c"))])
@@ -539,7 +520,7 @@ test "twelve hours over midnight are over, and exactly the limit is within" {
 
 test "the office can set each limit, and a listed shift is judged whole" {
   with_three_days(() => {
-    write_file("/usr/share/zoneinfo/America/Chicago", zones.fixed("CST", -6h))
+    install_chicago_zone()
     days = "--zone America/Chicago --from 2027-03-03 --to 2027-03-03"
     limits = "--max-driving 9h --long-rest 9h --break-after 4h30m --break 45m --max-span 13h"
     expect run_command("shifts log --drift 0 {days} {limits}") == CommandResult {
@@ -572,7 +553,7 @@ test "with no shift to list, there's still a heading and the note" {
 }
 
 test "a night with the recorder off may have been a pause, but doesn't end a shift" {
-  scenarios.run(main.main, autostart: false, () => {
+  with_office(() => {
     write_startup(1, [
       (20s, :start("b1")),
       (20s, clock("2027-03-01T06:00:00Z", 0s)),
@@ -617,7 +598,7 @@ test "a night with the recorder off may have been a pause, but doesn't end a shi
 }
 
 test "a short power cut may have been driving, or the rest of a break" {
-  scenarios.run(main.main, autostart: false, () => {
+  with_office(() => {
     write_startup(1, [
       (20s, :start("b1")),
       (20s, clock("2027-03-01T00:00:00Z", 0s)),
@@ -657,7 +638,7 @@ test "a short power cut may have been driving, or the rest of a break" {
 }
 
 test "a log with no readings is judged too, and drift leaves a close call unsure" {
-  scenarios.run(main.main, autostart: false, () => {
+  with_office(() => {
     write_startup(1, [
       (20s, :start("b1")),
       (20s, :duty(:rest)),
@@ -688,7 +669,7 @@ test "a log with no readings is judged too, and drift leaves a close call unsure
 }
 
 test "a rest that has lapsed doesn't end a shift" {
-  scenarios.run(main.main, autostart: false, () => {
+  with_office(() => {
     write_startup(1, [
       (20s, :start("b1")),
       (20s, clock("2007-07-16T00:00:00Z", 0s)),
@@ -740,7 +721,7 @@ test "wrong limits are named, and a break may be as long as the long rest" {
 }
 
 test "each column has its own limit and pause, and the defaults are exact" {
-  scenarios.run(main.main, autostart: false, () => {
+  with_office(() => {
     (first, rest, second, options, verdicts) = each(
       (8h, 3h, 3h + 1ms, "", "over within over"),
       (8h, 3h + 1ms, 3h, "", "within within over"),
@@ -764,7 +745,7 @@ test "each column has its own limit and pause, and the defaults are exact" {
 }
 
 test "a short break doesn't count toward the rest after the last driving" {
-  scenarios.run(main.main, autostart: false, () => {
+  with_office(() => {
     write_startup(1, [
       (20s, :start("b1")),
       (20s, clock("2027-03-01T08:00:00Z", 0s)),
@@ -788,7 +769,7 @@ test "a short break doesn't count toward the rest after the last driving" {
 }
 
 test "exactly the long rest is enough to be ready, and repeating the duty doesn't interrupt it" {
-  scenarios.run(main.main, autostart: false, () => {
+  with_office(() => {
     write_startup(1, [
       (20s, :start("b1")),
       (20s, clock("2027-03-01T08:00:00Z", 0s)),
@@ -811,7 +792,7 @@ test "exactly the long rest is enough to be ready, and repeating the duty doesn'
 }
 
 test "drift can leave a driver a few seconds short of ready" {
-  scenarios.run(main.main, autostart: false, () => {
+  with_office(() => {
     write_startup(1, [
       (20s, :start("b1")),
       (20s, clock("2027-03-01T08:00:00Z")),
@@ -833,7 +814,7 @@ test "drift can leave a driver a few seconds short of ready" {
 }
 
 test "a driver who has only just set off isn't ready, however long the rest before" {
-  scenarios.run(main.main, autostart: false, () => {
+  with_office(() => {
     write_startup(1, [
       (20s, :start("b1")),
       (20s, clock("2027-03-01T08:00:00Z", 0s)),
@@ -855,7 +836,7 @@ test "a driver who has only just set off isn't ready, however long the rest befo
 }
 
 test "with no latest time, there's no telling when the rest will be complete" {
-  scenarios.run(main.main, autostart: false, () => {
+  with_office(() => {
     write_startup(1, [
       (20s, :start("b1")),
       (20s, :duty(:rest)),
@@ -877,8 +858,8 @@ test "with no latest time, there's no telling when the rest will be complete" {
 }
 
 test "the ready line comes last, and follows the zone, the long rest and the trusted days" {
-  scenarios.run(main.main, autostart: false, () => {
-    write_file("/usr/share/zoneinfo/America/Chicago", zones.fixed("CST", -6h))
+  with_office(() => {
+    install_chicago_zone()
     write_startup(1, [
       (20s, :start("b1")),
       (20s, clock("2027-03-01T08:00:00Z", 0s)),
@@ -913,7 +894,7 @@ test "the ready line comes last, and follows the zone, the long rest and the tru
 }
 
 test "the ready line speaks of the end of the log, whichever days are listed" {
-  scenarios.run(main.main, autostart: false, () => {
+  with_office(() => {
     write_startup(1, [
       (20s, :start("b1")),
       (20s, clock("2027-03-01T08:00:00Z", 0s)),
@@ -956,7 +937,7 @@ const rest_from_midnight: List<(Duration, Event)> = [
 ]
 
 test "a night with the recorder off doesn't make the driver ready" {
-  scenarios.run(main.main, autostart: false, () => {
+  with_office(() => {
     write_startup(1, rest_from_midnight + [(each(1h, 9h, 11h), :stop)])
     morning: List<(Duration, Event)> = [
       (20s, :start("b")),
@@ -976,7 +957,7 @@ test "a night with the recorder off doesn't make the driver ready" {
 }
 
 test "nor does a sleep, a lapse, a lost entry or time with no duty given" {
-  scenarios.run(main.main, autostart: false, () => {
+  with_office(() => {
     // A sleep is only timed to two seconds, and lost entries may hide one.
     (gap, options, until) = each(
       ("sleep", "", "19:00:02"),
@@ -989,9 +970,7 @@ test "nor does a sleep, a lapse, a lost entry or time with no duty given" {
     if gap == "sleep" { events[4].1 = :resume }
     if gap == "no duty" { events[2].1 = :alive }
     write_startup(1, events)
-    if gap == "loss" {
-      write_file("log/000001.log", (read_file("log/000001.log") else "").replace(":5,", ":0,"))
-    }
+    if gap == "loss" { damage_startup(1, saved => saved.replace(":5,", ":0,")) }
 
     expect ready_line(options)
       == "Not ready: rested 3:00:00, with 7:00:00 to go, until 2027-03-01 {until} UTC."
@@ -999,7 +978,7 @@ test "nor does a sleep, a lapse, a lost entry or time with no duty given" {
 }
 
 test "the ready line is decided before it's rounded, and never in the driver's favor" {
-  scenarios.run(main.main, autostart: false, () => {
+  with_office(() => {
     (rested, long_rest, amounts, until) = each(
       (10h - 1ms, "10h", "9:59:59, with 0:00:01", "10:00:00"),
       (10h, "10h1us", "10:00:00, with 0:00:01", "10:00:01"),
@@ -1016,7 +995,7 @@ test "the ready line is decided before it's rounded, and never in the driver's f
 }
 
 test "no rest has begun if driving was given last, even before a power cut, or no duty ever was" {
-  scenarios.run(main.main, autostart: false, () => {
+  with_office(() => {
     has_duties = each(true, false)
     duties = rest_from_midnight + [(11h, :duty(:driving))]
     write_startup(1, if has_duties { duties } else { [(0s, :start("a")), (11h, :alive)] })
@@ -1028,7 +1007,7 @@ test "no rest has begun if driving was given last, even before a power cut, or n
 }
 
 test "a rest has begun as soon as it's given, and driving of no length starts it afresh" {
-  scenarios.run(main.main, autostart: false, () => {
+  with_office(() => {
     write_startup(1, [(1h, :duty(:rest))])
     expect ready_line() == "Not ready: rested 0:00:00, with 10:00:00 to go."
 
@@ -1039,7 +1018,7 @@ test "a rest has begun as soon as it's given, and driving of no length starts it
 }
 
 test "a log that ends in unknown time has no rest to count, however long that time is" {
-  scenarios.run(main.main, autostart: false, () => {
+  with_office(() => {
     write_startup(1, rest_from_midnight + [(1h, :alive), (12h, :alive)])
     expect ready_line("--lapse 1h") == "Not ready: rest has to be given again."
 
@@ -1052,12 +1031,11 @@ test "a log that ends in unknown time has no rest to count, however long that ti
 }
 
 test "a damaged last line or an empty newest file may hide a drive, so the driver isn't ready" {
-  scenarios.run(main.main, autostart: false, () => {
+  with_office(() => {
     rested = rest_from_midnight + [(11h, :alive)]
     if each(true, false) {
       write_startup(1, rested + [(11h, :duty(:driving))])
-      saved = read_file("log/000001.log") else panic("it was just written")
-      write_file("log/000001.log", saved.replace("driving", "drivinG"))
+      damage_startup(1, saved => saved.replace("driving", "drivinG"))
     } else {
       write_startup(1, rested)
       write_file("log/000002.log", "")
@@ -1077,15 +1055,14 @@ test "a damaged last line or an empty newest file may hide a drive, so the drive
 }
 
 test "a torn line in an older file isn't the end of the log" {
-  scenarios.run(main.main, autostart: false, () => {
+  with_office(() => {
     write_startup(1, [
       (0s, :start("b1")),
       (0s, clock("2027-03-01T00:00:00Z", 0s)),
       (0s, :duty(:driving)),
       (5h, :alive),
     ])
-    saved = read_file("log/000001.log") else panic("it was just written")
-    write_file("log/000001.log", saved + `1c2d3e4f {"startup":1,"numb`)
+    damage_startup(1, saved => saved + `1c2d3e4f {"startup":1,"numb`)
     write_startup(2, [
       (0s, :start("b2")),
       (0s, clock("2027-03-01T06:00:00Z", 0s)),
@@ -1105,39 +1082,38 @@ test "a torn line in an older file isn't the end of the log" {
 }
 
 test "a log with no entries fails, even with --ready" {
-  scenarios.run(main.main, autostart: false, () => {
+  with_office(() => {
     write_file("log/000001.log", each("", "junk\n"))
     expect run_command("shifts log --ready")
       == CommandResult { exit_code: 1, stderr: "dutylog: there are no entries in log\n" }
   })
 }
 
-// An exact reading, this long after 01:00 on 2027-03-01.
-fn clock_after(wait: Duration) -> Event {
-  ms = 1_803_862_800_000 + wait.ms()
-  :clock(Reading { earliest: ms, latest: ms })
-}
+const one_am = "2027-03-01T01:00:00Z"
 
 fn outvoted_warning(label: Str) -> Text {
   "dutylog: clock reading {label} is set aside, since another contradicts it\n"
 }
 
 test "the wrong first readings of many startups can't join up to outvote the right ones" {
-  scenarios.run(main.main, autostart: false, () => {
+  with_office(() => {
     (days, right_readings) = each((5, 2), (60, 10))
     error = each(24h * 100, -24h * 7 * 1024)
     var rows = "day         driving  rest     unknown\n", warnings = ""
     for day in 0..days {
       var events: List<(Duration, Event)> = [
         (0s, :start("b{day}")),
-        (0s, clock_after(24h * day + error)),
+        (0s, clock(one_am, 0s, after: 24h * day + error)),
         (0s, :duty(:driving)),
         (9h, :duty(:rest)),
         (10h, :alive),
       ]
-      for n in 1..=right_readings { events.push((1h * n, clock_after(24h * day + 1h * n))) }
+      for n in 1..=right_readings {
+        events.push((1h * n, clock(one_am, 0s, after: 24h * day + 1h * n)))
+      }
+
       write_startup(day + 1, events.sorted_by(event => event.0))
-      date = time.date(Moment.from_ms(1_803_862_800_000) + 24h * day)
+      date = time.date((time.parse(one_am) else panic("not a time")) + 24h * day)
       rows.add("{date}  9:00:00  1:00:00  14:00:00\n")
       warnings.add(outvoted_warning("{day + 1}.2"))
     }
@@ -1151,13 +1127,13 @@ test "the wrong first readings of many startups can't join up to outvote the rig
 }
 
 test "a reading that loses within its own startup can still stand" {
-  scenarios.run(main.main, autostart: false, () => {
+  with_office(() => {
     write_startup(1, [
       (0s, :start("b1")),
-      (0s, clock_after(0s)),
+      (0s, clock(one_am, 0s)),
       (0s, :duty(:driving)),
-      (1h, clock_after(1h)),
-      (2h, clock_after(2h)),
+      (1h, clock(one_am, 0s, after: 1h)),
+      (2h, clock(one_am, 0s, after: 2h)),
       (9h, :duty(:rest)),
       (10h, :alive),
     ])
@@ -1166,7 +1142,7 @@ test "a reading that loses within its own startup can still stand" {
       (0s, clock("2027-01-31T01:00:00Z", 0s)),
       (0s, :duty(:driving)),
       (1h, clock("2027-01-31T02:00:00Z", 0s)),
-      (2h, clock_after(26h)),
+      (2h, clock(one_am, 0s, after: 26h)),
       (8h, :duty(:rest)),
       (10h, :alive),
     ])
@@ -1186,7 +1162,7 @@ test "a reading that loses within its own startup can still stand" {
 }
 
 test "after a power cut, waiting won't make the driver ready until rest is given again" {
-  scenarios.run(main.main, autostart: false, () => {
+  with_office(() => {
     write_startup(1, [
       (0s, :start("b1")),
       (0s, clock("2027-03-01T00:00:00Z", 0s)),
@@ -1209,7 +1185,7 @@ test "after a power cut, waiting won't make the driver ready until rest is given
 }
 
 test "nor will it after a lapse" {
-  scenarios.run(main.main, autostart: false, () => {
+  with_office(() => {
     write_startup(1, [
       (0s, :start("b1")),
       (0s, clock("2027-03-01T00:00:00Z", 0s)),
@@ -1236,15 +1212,14 @@ fn write_with_readings(events: [(Duration, Event)], interval: Duration) {
   var all: List<(Duration, Event)> = [(0s, :start("b1"))]
   all.extend(events)
   for ms in 0..=events[events.size - 1].0.ms() by interval.ms() {
-    now = 1_803_888_000_500 + ms
-    all.push((1ms * ms, :clock(Reading { earliest: now - 1000, latest: now + 1000 })))
+    all.push((1ms * ms, clock("2027-03-01T08:00:00.5Z", after: 1ms * ms)))
   }
 
   write_startup(1, all.sorted_by(event => event.0))
 }
 
 test "a reading each second hides no excess, and cuts no rest short" {
-  scenarios.run(main.main, autostart: false, () => {
+  with_office(() => {
     write_with_readings([(0s, :duty(:driving)), (20_010ms, :duty(:rest)), (40_020ms, :alive)], 1s)
     limits = "--max-driving 20s --long-rest 20s --break 10s"
     expect run_command("shifts log --ready {limits}") == CommandResult {
@@ -1262,7 +1237,7 @@ test "a reading each second hides no excess, and cuts no rest short" {
 }
 
 test "thirty drives of 22:01 are over, whether readings come each minute or each second" {
-  scenarios.run(main.main, autostart: false, () => {
+  with_office(() => {
     var events = List<(Duration, Event)>()
     for n in 0..30 {
       events.append([(1621s * n, :duty(:driving)), (1621s * n + 1321s, :duty(:rest))])

@@ -4,7 +4,7 @@ import time
 import server/scenarios { CommandResult, read_file_bytes, run_command, write_file }
 import ./entries { Duty }
 import ./logs
-import ./main
+import ./office/helpers { rows_of, with_office }
 import ./trips { Step, Trip }
 import ./zones
 
@@ -30,7 +30,7 @@ fn save(trip: Trip) {
 }
 
 fn with_log(trip: Trip, scene: fn()) {
-  scenarios.run(main.main, autostart: false, () => {
+  with_office(() => {
     write_file("/usr/share/zoneinfo/Asia/Kolkata", zones.fixed("IST", 330m))
     save(trip)
     scene()
@@ -59,14 +59,6 @@ fn with_duties(steps: [Step]) -> List<Step> {
 fn set_aside(shown: CommandResult) -> List<Text> {
   shown.stderr.lines().filter_map(line => {
     (try line.strip_prefix("dutylog: clock reading ")).cut(' ').0
-  })
-}
-
-// Returns the cells of each row below the heading.
-fn rows_of(shown: CommandResult) -> List<List<Text>> {
-  printed = shown.stdout.cut_text("\n\n").0
-  printed.lines()[1..].map(line => {
-    line.split_text("  ").filter(cell => not cell.is_blank()).map(cell => "{cell.trim()}")
   })
 }
 
