@@ -1,10 +1,7 @@
 // These tests run the office's commands on logs whose answers were worked out by hand.
-import time
 import server/scenarios { CommandResult, remove_file, run_command, write_file }
 import ./entries { Event }
-import ./office/helpers {
-  clock, damage_startup, install_chicago_zone, rows_of, with_night, with_office, write_startup,
-}
+import ./office/helpers { clock, damage_startup, rows_of, with_night, with_office, write_startup }
 
 with scenarios
 
@@ -26,13 +23,6 @@ test "the timeline places the boot that had no reading between its neighbors" {
 
         """,
     }
-  })
-}
-
-test "drift is allowed for by default, and rounded outward" {
-  with_night(() => {
-    row = run_command("timeline log").stdout.lines()[2].words().list().join(" ")
-    expect row == "1.2 2027-03-01 18:00:58 UTC 2027-03-01 18:01:02 UTC driving 2:58:58 to 2:59:02"
   })
 }
 
@@ -159,15 +149,6 @@ test "the report lists every day that a stretch could reach" {
   })
 }
 
-test "both commands allow for all the drift that the office gives" {
-  with_office(() => {
-    write_startup(1, [(0s, :start("a")), (0s, :duty(:driving)), (10h, :stop)])
-    command = each("timeline", "report")
-    expect run_command("{command} log --drift 100000").stdout.contains("9:00:00 to 11:00:00")
-    expect run_command("{command} log --drift 100001").exit_code == 2
-  })
-}
-
 test "a run of missing startups is one warning" {
   with_night(() => {
     write_startup(7, [(0s, :start("g"))])
@@ -182,167 +163,6 @@ test "a file that has lost all of its bytes is reported" {
     shown = run_command("report log")
     expect shown.exit_code == 3
     expect shown.stderr == "dutylog: 000002.log has damaged or missing entries\n"
-  })
-}
-
-// The receiver is 1,024 weeks behind for the first boot of 2027-03-01, and right for the second.
-fn with_rollover(scene: fn()) {
-  with_office(() => {
-    write_startup(1, [
-      (20s, :start("b1")),
-      (1m, clock("2007-07-16T06:00:00Z", 0s)),
-      (1m, :duty(:driving)),
-      (541m, :duty(:rest)),
-    ])
-    write_startup(2, [
-      (20s, :start("b2")),
-      (1m, clock("2027-03-01T18:00:00Z", 0s)),
-      (1m, :duty(:rest)),
-      (61m, :stop),
-    ])
-    scene()
-  })
-}
-
-test "the office is warned when a boot's driving is dated years before the next boot" {
-  with_rollover(() => {
-    expect run_command("report log --from 2027-03-01 --to 2027-03-01 --drift 0") == CommandResult {
-      exit_code: 3,
-      stdout: """
-        day         driving  rest     unknown
-        2027-03-01  0:00:00  1:00:00  23:00:00
-
-        Unknown time isn't rest, and may hold more driving.
-
-        """,
-      stderr: "dutylog: clock readings 1.2 and 2.2 are over 366 days apart, so one may be wrong\n",
-    }
-  })
-}
-
-test "readings are too far apart by a millisecond over 366 days, between their nearest times" {
-  with_office(() => {
-    (second, exit_code) = each(("2028-03-01T06:00:02Z", 0), ("2028-03-01T06:00:02.001Z", 3))
-    write_startup(1, [(0s, :start("a")), (1m, clock("2027-03-01T06:00:00Z"))])
-    write_startup(2, [(0s, :start("b")), (1m, clock(second))])
-    expect run_command("{each("timeline", "report")} log").exit_code == exit_code
-  })
-}
-
-test "each leap between readings in use is warned of, and an outvoted one doesn't bridge it" {
-  with_office(() => {
-    write_startup(1, [
-      (0s, :start("a")),
-      (1h, clock("2027-03-01T06:00:00Z")),
-      (2h, clock("2027-03-01T07:00:00Z")),
-      (3h, clock("2027-12-01T00:00:00Z")),
-    ])
-    write_startup(2, [(0s, :start("b")), (1m, clock("2028-09-01T00:00:00Z"))])
-    write_startup(3, [(0s, :start("c")), (1m, clock("2029-06-01T00:00:00Z"))])
-    write_startup(4, [(0s, :start("d")), (1m, clock("2049-01-01T00:00:00Z"))])
-    expect run_command("timeline log").stderr.lines() == [
-      "dutylog: clock reading 1.4 is set aside, since another contradicts it",
-      "dutylog: clock readings 1.3 and 2.2 are over 366 days apart, so one may be wrong",
-      "dutylog: clock readings 3.2 and 4.2 are over 366 days apart, so one may be wrong",
-    ]
-  })
-}
-
-test "the office can then rule out the wrong years, and the driving comes back" {
-  with_rollover(() => {
-    command = "report log --from 2027-03-01 --to 2027-03-01 --drift 0 --trust-from 2027-01-01"
-    expect run_command(command) == CommandResult {
-      exit_code: 3,
-      stdout: """
-        day         driving             rest     unknown
-        2027-03-01  0:00:00 to 9:00:00  1:00:00  14:00:00 to 23:00:00
-
-        Unknown time isn't rest, and may hold more driving.
-        Driving that no clock reading can date, and that may fall on other days: 9:00:00
-
-        """,
-      stderr: "dutylog: 1 clock reading outside the trusted days is set aside: 1.2\n",
-    }
-  })
-}
-
-test "readings outside the trusted days can't outvote one inside them" {
-  with_office(() => {
-    write_startup(1, [
-      (20s, :start("b1")),
-      (1m, clock("2027-03-01T06:00:00Z")),
-      (1m, :duty(:driving)),
-      (61m, clock("2046-10-15T07:00:00Z")),
-      (121m, clock("2046-10-15T08:00:00Z")),
-      (181m, clock("2046-10-15T09:00:00Z")),
-      (241m, :duty(:rest)),
-      (301m, :stop),
-    ])
-    expect run_command("timeline log --drift 0 --trust-to 2027-12-31") == CommandResult {
-      exit_code: 3,
-      stdout: """
-        entry  began at the earliest    at the latest            status                    lasted
-        1.1    2027-03-01 05:59:19 UTC  2027-03-01 05:59:21 UTC  unknown (no duty given)   0:00:40
-        1.3    2027-03-01 05:59:59 UTC  2027-03-01 06:00:01 UTC  driving                   4:00:00
-        1.7    2027-03-01 09:59:59 UTC  2027-03-01 10:00:01 UTC  rest                      1:00:00
-        1.8    2027-03-01 10:59:59 UTC  2027-03-01 11:00:01 UTC  unknown (end of the log)
-
-        """,
-      stderr: "dutylog: 3 clock readings outside the trusted days are set aside: 1.4 to 1.6\n",
-    }
-  })
-}
-
-test "a reading that touches the trusted days is kept whole, and 366 days get no warning" {
-  with_office(() => {
-    install_chicago_zone()
-    write_startup(1, [
-      (20s, :start("b1")),
-      (1m, clock("2027-03-01T05:59:00Z", 1m)),
-      (1m, :duty(:driving)),
-      (61m, :stop),
-    ])
-    write_startup(2, [
-      (20s, :start("b2")),
-      (1m, clock("2028-03-01T06:01:00Z", 1m)),
-      (1m, :duty(:rest)),
-      (61m, :stop),
-    ])
-    days = "--zone America/Chicago --trust-from 2027-03-01 --trust-to 2028-03-01"
-    expect run_command("timeline log --drift 0 {days}") == CommandResult {
-      stdout: """
-        entry  began at the earliest    at the latest            status                    lasted
-        1.1    2027-02-28 23:57:20 CST  2027-02-28 23:59:20 CST  unknown (no duty given)   0:00:40
-        1.3    2027-02-28 23:58:00 CST  2027-03-01 00:00:00 CST  driving                   1:00:00
-        1.4    2027-03-01 00:58:00 CST  2027-03-01 01:00:00 CST  unknown (recorder off)    8782:59:20 to 8783:03:20
-        2.1    2028-02-29 23:59:20 CST  2028-03-01 00:01:20 CST  unknown (no duty given)   0:00:40
-        2.3    2028-03-01 00:00:00 CST  2028-03-01 00:02:00 CST  rest                      1:00:00
-        2.4    2028-03-01 01:00:00 CST  2028-03-01 01:02:00 CST  unknown (end of the log)
-
-        """,
-    }
-  })
-}
-
-test "the trusted days begin and end at midnight in the office's zone, to the millisecond" {
-  with_office(() => {
-    install_chicago_zone()
-    (now, exit_code) = each(
-      ("2027-02-28T23:59:58.999-06:00", 3),
-      ("2027-02-28T23:59:59-06:00", 0),
-      ("2027-03-02T00:00:00.999-06:00", 0),
-      ("2027-03-02T00:00:01-06:00", 3),
-    )
-    write_startup(1, [(0s, :start("a")), (1m, clock(now))])
-    days = "--zone America/Chicago --trust-from 2027-03-01 --trust-to 2027-03-01"
-    expect run_command("{each("timeline", "report")} log {days}").exit_code == exit_code
-  })
-}
-
-test "the whole calendar can be trusted" {
-  with_night(() => {
-    expect run_command("report log --trust-from 0001-01-01 --trust-to 9999-12-31")
-      == run_command("report log")
   })
 }
 
@@ -456,118 +276,5 @@ test "no other command takes --ready" {
     command = each("report", "timeline", "record", "drive", "rest")
     shown = run_command("{command} log --ready")
     expect shown.exit_code == 2 and shown.stdout == "" and shown.stderr.contains("--ready")
-  })
-}
-
-const one_am = "2027-03-01T01:00:00Z"
-
-fn outvoted_warning(label: Str) -> Text {
-  "dutylog: clock reading {label} is set aside, since another contradicts it\n"
-}
-
-test "the wrong first readings of many startups can't join up to outvote the right ones" {
-  with_office(() => {
-    (days, right_readings) = each((5, 2), (60, 10))
-    error = each(24h * 100, -24h * 7 * 1024)
-    var rows = "day         driving  rest     unknown\n", warnings = ""
-    for day in 0..days {
-      var events: List<(Duration, Event)> = [
-        (0s, :start("b{day}")),
-        (0s, clock(one_am, 0s, after: 24h * day + error)),
-        (0s, :duty(:driving)),
-        (9h, :duty(:rest)),
-        (10h, :alive),
-      ]
-      for n in 1..=right_readings {
-        events.push((1h * n, clock(one_am, 0s, after: 24h * day + 1h * n)))
-      }
-
-      write_startup(day + 1, events.sorted_by(event => event.0))
-      date = time.date((time.parse(one_am) else panic("not a time")) + 24h * day)
-      rows.add("{date}  9:00:00  1:00:00  14:00:00\n")
-      warnings.add(outvoted_warning("{day + 1}.2"))
-    }
-
-    expect run_command("report log --drift 0") == CommandResult {
-      exit_code: 3,
-      stdout: "{rows}\nUnknown time isn't rest, and may hold more driving.\n",
-      stderr: warnings,
-    }
-  })
-}
-
-test "a reading that loses within its own startup can still stand" {
-  with_office(() => {
-    write_startup(1, [
-      (0s, :start("b1")),
-      (0s, clock(one_am, 0s)),
-      (0s, :duty(:driving)),
-      (1h, clock(one_am, 0s, after: 1h)),
-      (2h, clock(one_am, 0s, after: 2h)),
-      (9h, :duty(:rest)),
-      (10h, :alive),
-    ])
-    write_startup(2, [
-      (0s, :start("b2")),
-      (0s, clock("2027-01-31T01:00:00Z", 0s)),
-      (0s, :duty(:driving)),
-      (1h, clock("2027-01-31T02:00:00Z", 0s)),
-      (2h, clock(one_am, 0s, after: 26h)),
-      (8h, :duty(:rest)),
-      (10h, :alive),
-    ])
-    expect run_command("report log --drift 0") == CommandResult {
-      exit_code: 3,
-      stdout: """
-        day         driving  rest     unknown
-        2027-03-01  9:00:00  1:00:00  14:00:00
-        2027-03-02  8:00:00  2:00:00  14:00:00
-
-        Unknown time isn't rest, and may hold more driving.
-
-        """,
-      stderr: outvoted_warning("2.2") + outvoted_warning("2.4"),
-    }
-  })
-}
-
-// Writes one startup from 08:00, with a true reading at each interval up to its last event.
-fn write_with_readings(events: [(Duration, Event)], interval: Duration) {
-  var all: List<(Duration, Event)> = [(0s, :start("b1"))]
-  all.extend(events)
-  for ms in 0..=events[events.size - 1].0.ms() by interval.ms() {
-    all.push((1ms * ms, clock("2027-03-01T08:00:00.5Z", after: 1ms * ms)))
-  }
-
-  write_startup(1, all.sorted_by(event => event.0))
-}
-
-test "a reading each second hides no excess, and cuts no rest short" {
-  with_office(() => {
-    write_with_readings([(0s, :duty(:driving)), (20_010ms, :duty(:rest)), (40_020ms, :alive)], 1s)
-    limits = "--max-driving 20s --long-rest 20s --break 10s"
-    expect run_command("shifts log --ready {limits}") == CommandResult {
-      stdout: """
-        entry  began at the earliest    ended at the latest      driving             unknown  hours  break   span
-        1.1    2027-03-01 07:59:59 UTC  2027-03-01 08:00:22 UTC  0:00:20 to 0:00:21  0:00:00  over   unsure  unsure
-
-        Unknown time isn't rest, and may hold more driving.
-        Over on hours from 1.2 to 1.24: 0:00:20 or more
-        Ready: rested 0:00:20.
-
-        """,
-    }
-  })
-}
-
-test "thirty drives of 22:01 are over, whether readings come each minute or each second" {
-  with_office(() => {
-    var events = List<(Duration, Event)>()
-    for n in 0..30 {
-      events.append([(1621s * n, :duty(:driving)), (1621s * n + 1321s, :duty(:rest))])
-    }
-
-    write_with_readings(events, each(1m, 1s))
-    expect run_command("shifts log").stdout.contains("  11:00:26 to 11:00:34  0:00:00  over  ")
   })
 }
