@@ -39,7 +39,9 @@ data Sample {
   restarts: Bool,
 }
 
-test "agrees with comparing every pair, and what stands can all be true" (samples: List<Sample>) {
+test "the vote agrees with comparing every pair, and what stands can all be true" (
+  samples: List<Sample>,
+) {
   gaps = samples.map(sample => {
     Gap {
       length: Length {

@@ -98,7 +98,7 @@ test "the newest file may be empty, since the power may fail before its first en
   expect read("log").flaws.is_empty()
 }
 
-test "an older one may hold just the torn start of its first entry" {
+test "an older file may hold just the torn start of its first entry" {
   save_startups(2)
   Fs.files[first_file].truncate(20)
   expect labels().first() == "2.1" and read("log").flaws.is_empty()

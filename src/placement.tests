@@ -19,7 +19,7 @@ test "a boot with no reading lies somewhere between its neighbors" {
     == [between(1005, 1896), between(1104, 1995)]
 }
 
-test "a power cut leaves one side open" {
+test "a moment beyond a power cut is only bounded on one side" {
   expect place([Window {}, between(1000, 1000), Window {}], [power_cut, power_cut])
     == [Window { latest: 995 }, between(1000, 1000), Window { earliest: 1005 }]
 }

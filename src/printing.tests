@@ -118,7 +118,7 @@ test "each row of a printed timeline is true" (steps: List<Step>) {
   with_log(trip, () => expect_true_timeline(trip, run_in_office("timeline")))
 }
 
-test "so is each row when duties lapse, with the same warnings and other unknown time" (
+test "with --lapse, a printed timeline is true, and keeps its warnings and other unknown time" (
   steps: List<Step>,
   minutes: LapseMinutes,
 ) {
@@ -158,7 +158,10 @@ test "each day of a printed report is true, and no driving goes unmentioned" (st
   expect_true_report(Trip(steps))
 }
 
-test "so is each day when duties lapse" (steps: List<Step>, minutes: LapseMinutes) {
+test "with --lapse, each day of a printed report is true" (
+  steps: List<Step>,
+  minutes: LapseMinutes,
+) {
   expect_true_report(Trip(with_duties(steps), 1m * minutes))
 }
 

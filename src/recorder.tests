@@ -100,7 +100,7 @@ test "a reading that waited through a sleep allows for the error in measuring it
   expect last_event() == :clock(reading)
 }
 
-test "so does one that was sent before the recorder started" {
+test "a reading that was sent before the recorder started allows for the error in measuring sleep" {
   reading = Reading { earliest: 70_000, latest: 70_000 }
   request = Request { sent_at: kernel.uptime().elapsed, news: :clock(reading) }
   Process.time_asleep += 4s

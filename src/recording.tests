@@ -181,7 +181,7 @@ test "a slow disk doesn't turn driving into rest" {
   })
 }
 
-test "nor does a heartbeat that falls due while the change is waiting" {
+test "a heartbeat that falls due while a change is waiting doesn't turn driving into rest" {
   with_truck(() => {
     _ = start_recorder()
     set_disk_fault(:slow(12s))

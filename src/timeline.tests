@@ -107,15 +107,15 @@ test "readings on both sides of a power cut say how long it was" {
   expect off.status is :off and off.length == Length { shortest: 620_000, longest: 620_000 }
 }
 
-test "without them, it lasted at least as long as the boot took" {
+test "with no readings, a power cut lasted at least as long as the boot took" {
   expect stretches_of([:lose_power(10, 0)])[0].length == Length { shortest: 17_998, longest: none }
 }
 
-test "sleep is measured less exactly" {
+test "sleep is measured less exactly than waking time" {
   expect stretches_of([:sleep(1, 0)])[0].length == Length { shortest: 57_994, longest: 62_006 }
 }
 
-test "so is sleep between a boot and the recorder's start" {
+test "the error in measuring sleep is allowed for between a boot and the recorder's start" {
   exact = Step.read_clock(0, 0)
   trip = Trip([exact, :reboot(0, 0), :sleep(1, -1000), exact])
   expect set_aside_in(trip).is_empty()
@@ -221,7 +221,7 @@ test "readings can't outrun the drift by a millisecond of rounding for each" {
     == ["1.2", "1.4"]
 }
 
-test "but any two may be a whole millisecond out, if the drift allows a fraction of one" {
+test "any two readings may be a whole millisecond out, if the drift allows a fraction of one" {
   gain = each(-100, 100)
   var log = History(Entry { startup: 1, number: 1, elapsed: 0, event: :duty(:driving) })
   for second in 0..=30 {

@@ -100,7 +100,7 @@ test "shifts and verdicts agree with the model" (
 }
 
 // Generated logs are mostly unknown time, and so mostly unsure.
-test "so do any four stretches after a long rest" {
+test "shifts and verdicts agree with the model on any four stretches after a long rest" {
   long_rest = Sketch { status: :rest, shortest: 3, slack: 0 }
   choices: List<Sketch> = [
     Sketch { status: :driving, shortest: 0, slack: 0 },

@@ -12,7 +12,7 @@ test "drift is allowed for by default, and rounded outward" {
   })
 }
 
-test "both commands allow for all the drift that the office gives" {
+test "the timeline and the report allow for all the drift that the office gives" {
   with_office(() => {
     write_startup(1, [(0s, :start("a")), (0s, :duty(:driving)), (10h, :stop)])
     command = each("timeline", "report")

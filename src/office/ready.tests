@@ -189,7 +189,7 @@ test "a night with the recorder off doesn't make the driver ready" {
   })
 }
 
-test "nor does a sleep, a lapse, a lost entry or time with no duty given" {
+test "rest is counted afresh after a sleep, a lapse, a lost entry or time with no duty given" {
   with_office(() => {
     // A sleep is only timed to two seconds, and lost entries may hide one.
     (gap, options, until) = each(
@@ -246,7 +246,7 @@ test "after a power cut, waiting won't make the driver ready until rest is given
   })
 }
 
-test "nor will it after a lapse" {
+test "after a lapse, waiting won't make the driver ready until rest is given again" {
   with_office(() => {
     write_startup(1, [
       (0s, :start("b1")),

@@ -91,7 +91,7 @@ test "driving in a last boot with no reading may be on any later day, and is in 
   })
 }
 
-test "so may driving in a first boot with no reading, on any earlier day" {
+test "driving in a first boot with no reading may be on any earlier day, and is in the note" {
   with_office(() => {
     write_startup(1, [(0s, :start("a")), (0s, :duty(:driving)), (2h, :alive)])
     write_startup(2, [(0s, :start("b")), (0s, clock("2027-03-01T12:00:00Z"))])

@@ -85,7 +85,7 @@ test "a shift is listed if it may reach the days asked for, to the millisecond" 
   })
 }
 
-test "a missing bound leaves no shift out, but the other bound still can" {
+test "a shift that lacks one bound is only left out of the days by its other bound" {
   with_office(() => {
     write_startup(1, [(0s, :start("a"))])
     write_startup(2, [(0s, :start("b")), (0s, :duty(:rest)), (11h, clock("2027-03-01T12:00:00Z"))])

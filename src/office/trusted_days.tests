@@ -67,7 +67,7 @@ test "each leap between readings in use is warned of, and an outvoted one doesn'
   })
 }
 
-test "the office can then rule out the wrong years, and the driving comes back" {
+test "ruling out a receiver's wrong years brings back the driving that it misdated" {
   with_rollover(() => {
     command = "report log --from 2027-03-01 --to 2027-03-01 --drift 0 --trust-from 2027-01-01"
     expect run_command(command) == CommandResult {
