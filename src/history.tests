@@ -7,8 +7,8 @@ fn startup(number: Int, events: [Event], from: Int = 0) -> List<Entry> {
   })
 }
 
-fn history_of(log: [Entry]) -> History {
-  var history = History(log[0])
+pub fn history_of(log: [Entry], lapse: Duration? = none) -> History {
+  var history = History(log[0], lapse)
   for entry in log[1..] { history.add(entry) }
   history
 }

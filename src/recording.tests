@@ -9,7 +9,7 @@ import net
 import sim
 import tasks
 import ./entries { Duty, Entry }
-import ./history { History }
+import ./history { history_of }
 import ./kernel
 import ./requests { Reply, Request }
 import ./logs
@@ -345,10 +345,7 @@ test "no time is shown as one duty once the driver has called with the other" (s
   with_truck(() => {
     changes = play(steps)
     log = saved(1)
-    var past = History(log[0])
-    for entry in log[1..] { past.add(entry) }
-
-    for stretch in Timeline(past, 0).stretches {
+    for stretch in Timeline(history_of(log), 0).stretches {
       if stretch.status is not (:driving | :rest) { continue }
       for i, change in changes {
         until = changes.get(i + 1)?.at else Int.max_value()

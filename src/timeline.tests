@@ -1,4 +1,5 @@
 import ./entries { Event, Reading }
+import ./history { history_of }
 import ./trips { Step, Trip }
 
 fn has(window: Window, moment: Int) -> Bool {
@@ -157,10 +158,10 @@ type Gain = Int where -max_drift <= it <= max_drift
 
 fn real_ns(elapsed: Int, gain: Gain) -> Int { 1_000_000_000 + elapsed * (1_000_000 + gain) }
 
-fn history_of(ticks: [Tick], gain: Gain) -> History {
-  var log = History(Entry { startup: 1, number: 1, elapsed: 0, event: :start("a") }, lapse: 10s)
+fn history_of_ticks(ticks: [Tick], gain: Gain) -> History {
+  var log: List<Entry> = [Entry { startup: 1, number: 1, elapsed: 0, event: :start("a") }]
   for i, tick in ticks {
-    elapsed = log.last().elapsed + tick.wait_ms
+    elapsed = log[i].elapsed + tick.wait_ms
     now = real_ns(elapsed, gain)
     event: Event = match tick.news {
       :duty(duty) => :duty(duty)
@@ -171,10 +172,10 @@ fn history_of(ticks: [Tick], gain: Gain) -> History {
       :alive => :alive
     }
 
-    log.add(Entry { startup: 1, number: i + 2, elapsed, event })
+    log.push(Entry { startup: 1, number: i + 2, elapsed, event })
   }
 
-  log
+  history_of(log, lapse: 10s)
 }
 
 test "no stretch is wider than with no readings, even if they outrun the drift" (
@@ -184,8 +185,8 @@ test "no stretch is wider than with no readings, even if they outrun the drift" 
 ) {
   unread =
     ticks.map(tick => if tick.news is :clock(_) { Tick { ..tick, news: :alive } } else { tick })
-  widest = Timeline(history_of(unread, gain), drift).stretches
-  stretches = Timeline(history_of(ticks, gain), drift).stretches
+  widest = Timeline(history_of_ticks(unread, gain), drift).stretches
+  stretches = Timeline(history_of_ticks(ticks, gain), drift).stretches
   expect stretches.size == widest.size
   for i, stretch in stretches {
     expect stretch.length.shortest >= widest[i].length.shortest
@@ -199,7 +200,7 @@ test "the full drift is allowed for, however close together the readings are" (
   drift: Drift,
 ) {
   for gain in [Gain(-drift), Gain(drift)] {
-    placed = Timeline(history_of(ticks, gain), drift)
+    placed = Timeline(history_of_ticks(ticks, gain), drift)
     expect placed.set_aside.is_empty()
     for Stretch { from, to, start, end, length, .. } in placed.stretches {
       (began, ended) = (real_ns(from.elapsed, gain), real_ns(to.elapsed, gain))
@@ -217,20 +218,20 @@ test "readings can't outrun the drift by a millisecond of rounding for each" {
     news: :clock(margin),
   })
 
-  expect Timeline(history_of(ticks, 1647), 1).set_aside.map(entry => entry.label())
+  expect Timeline(history_of_ticks(ticks, 1647), 1).set_aside.map(entry => entry.label())
     == ["1.2", "1.4"]
 }
 
 test "any two readings may be a whole millisecond out, if the drift allows a fraction of one" {
   gain = each(-100, 100)
-  var log = History(Entry { startup: 1, number: 1, elapsed: 0, event: :duty(:driving) })
+  var log: List<Entry> = [Entry { startup: 1, number: 1, elapsed: 0, event: :duty(:driving) }]
   for second in 0..=30 {
     now = real_ns(second * 1000, gain) / 1_000_000
     event = Event.clock(Reading { earliest: now, latest: now })
-    log.add(Entry { startup: 1, number: second + 2, elapsed: second * 1000, event })
+    log.push(Entry { startup: 1, number: second + 2, elapsed: second * 1000, event })
   }
 
-  placed = Timeline(log, 100)
+  placed = Timeline(history_of(log), 100)
   lasted = if gain > 0 { 30_003 } else { 29_997 }
   expect placed.set_aside.is_empty()
   expect placed.stretches[0].length == Length { shortest: lasted, longest: lasted }

@@ -1,6 +1,6 @@
 // A simulated truck for the tests. It knows what really happened, and writes what a recorder would.
 import ./entries { Duty, Entry, Event, Reading }
-import ./history { History }
+import ./history { History, history_of }
 
 pub const drift = 100
 
@@ -132,12 +132,7 @@ pub fn Trip.new(steps: [Step], lapse: Duration? = none) -> Trip {
 
 pub fn Trip.survivors(self) -> List<Fact> { @facts.filter(fact => fact.loss is none) }
 
-pub fn Trip.history(self) -> History {
-  facts = @survivors()
-  var log = History(facts[0].entry, @lapse)
-  for fact in facts[1..] { log.add(fact.entry) }
-  log
-}
+pub fn Trip.history(self) -> History { history_of(@survivors().map(fact => fact.entry), @lapse) }
 
 pub fn Trip.time_of(self, label: Str) -> Int {
   @facts.first_where(fact => fact.entry.label() == label)?.at else panic("no such entry")

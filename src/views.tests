@@ -1,5 +1,5 @@
 import ./entries { Entry }
-import ./history { History }
+import ./history { history_of }
 import ./timeline { Drift, Timeline }
 
 test "a day is 23 or 25 hours long when the clocks change" {
@@ -22,9 +22,7 @@ test "any entries at all can be shown" (
   day: Date,
   rule: Rule,
 ) {
-  var log = History(first)
-  for entry in others { log.add(entry) }
-  placed = Timeline(log, drift)
+  placed = Timeline(history_of([first] + others), drift)
   stretches = placed.stretches
   expect timeline_table(stretches, Zone.new_utc()).lines().size > stretches.size
   expect not daily_table(stretches, Zone.new_utc(), day, day).lines()[1][10..].has('-')
