@@ -4,27 +4,12 @@ import datetime
 import itertools
 import os
 import subprocess
-import zlib
+
+from log_writer import ALIVE, DRIVING, REST, clock, write_startup
 
 DAY = 86_400_000
 IN_1980 = 315_964_800_000
 IN_2027 = 1_798_765_200_000
-
-
-def write_startup(folder, startup, rows):
-    os.makedirs(folder, exist_ok=True)
-    with open(f"{folder}/{startup:06}.log", "w") as file:
-        for number, (ms, event) in enumerate([(0, f'{{"start":"boot {startup}"}}')] + rows, 1):
-            body = f'{{"startup":{startup},"number":{number},"elapsed":{ms},"event":{event}}}'
-            file.write(f"{zlib.crc32(body.encode()):08x} {body}\n")
-
-
-def clock(earliest, latest):
-    return f'{{"clock":{{"earliest":{earliest},"latest":{latest}}}}}'
-
-
-def duty(is_driving):
-    return '{"duty":"driving"}' if is_driving else '{"duty":"rest"}'
 
 
 def run(*args):
@@ -38,8 +23,8 @@ def check_half_year():
     """The duty lapses each minute for half a year, and the first reading says 1980."""
     rows = []
     for minute in range(22 * 60):
-        rows.append((minute * 60_010, duty(minute < 540)))
-        rows += [(minute * 60_010 + i * 10_000, '"alive"') for i in range(1, 6)]
+        rows.append((minute * 60_010, DRIVING if minute < 540 else REST))
+        rows += [(minute * 60_010 + i * 10_000, ALIVE) for i in range(1, 6)]
     for day in range(183):
         now = IN_2027 + day * DAY if day else IN_1980
         write_startup("log", day + 1, [(0, clock(now, now + 2000))] + rows)
@@ -57,7 +42,7 @@ def check_half_year():
 
 def check_every_dating():
     """However well each boot is dated, the time is about that of the days plus the stretches."""
-    changes = [(n * 5000, duty(n % 2 == 0)) for n in range(10_000)]
+    changes = [(n * 5000, DRIVING if n % 2 == 0 else REST) for n in range(10_000)]
     all_days = "--from", "1975-01-01", "--to", "2100-01-01"
     write_startup("quiet", 1, changes[:2])
     _, for_days = run("report", "quiet", *all_days)

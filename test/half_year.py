@@ -3,7 +3,8 @@
 import datetime
 import os
 import subprocess
-import zlib
+
+from log_writer import ALIVE, DRIVING, REST, clock, write_startup
 
 DAYS = 183
 FIRST_DAY = datetime.datetime(2027, 1, 1, tzinfo=datetime.timezone.utc)
@@ -11,25 +12,23 @@ WRONG_DAY = 100  # All this day, the GPS receiver is 1,024 weeks behind.
 HOUR = 3600
 
 
-def write_startup(day):
+def write_day(day):
     booted = int(FIRST_DAY.timestamp()) + (24 * day + 1) * HOUR
     if day == WRONG_DAY:
         booted -= 1024 * 7 * 24 * HOUR
-    with open(f"log/{day + 1:06}.log", "w") as file:
-        for number, second in enumerate(range(0, 22 * HOUR + 11, 10), 1):
-            if second == 0:
-                event = f'{{"start":"boot {day}"}}'
-            elif second == 10:
-                event = '{"duty":"driving"}'
-            elif second == 9 * HOUR + 10:
-                event = '{"duty":"rest"}'
-            elif second % 60 == 0:
-                now = (booted + second) * 1000
-                event = f'{{"clock":{{"earliest":{now - 1000},"latest":{now + 1000}}}}}'
-            else:
-                event = '"alive"'
-            body = f'{{"startup":{day + 1},"number":{number},"elapsed":{second * 1000},"event":{event}}}'
-            file.write(f"{zlib.crc32(body.encode()):08x} {body}\n")
+    rows = []
+    for second in range(10, 22 * HOUR + 11, 10):
+        if second == 10:
+            event = DRIVING
+        elif second == 9 * HOUR + 10:
+            event = REST
+        elif second % 60 == 0:
+            now = (booted + second) * 1000
+            event = clock(now - 1000, now + 1000)
+        else:
+            event = ALIVE
+        rows.append((second * 1000, event))
+    write_startup("log", day + 1, rows)
 
 
 def run_report(*options, view="report"):
@@ -39,9 +38,8 @@ def run_report(*options, view="report"):
     return report
 
 
-os.mkdir("log")
 for day in range(DAYS):
-    write_startup(day)
+    write_day(day)
 
 report = run_report()
 
