@@ -320,6 +320,29 @@ test "a torn line in an older file isn't the end of the log" {
   })
 }
 
+test "the ready line speaks of the last entry, even a clean stop that lacks its line break" {
+  with_office(() => {
+    write_startup(1, [
+      (0s, :start("b1")),
+      (0s, clock("2027-03-01T08:00:00Z", 0s)),
+      (0s, :duty(:driving)),
+      (5h, :duty(:rest)),
+      (6h, :stop),
+    ])
+    damage_startup(1, saved => saved.trim_end())
+    expect run_command("shifts log --ready --drift 0") == CommandResult {
+      stdout: """
+        entry  began at the earliest    ended at the latest      driving  unknown  hours   break   span
+        1.1    2027-03-01 08:00:00 UTC  2027-03-01 14:00:00 UTC  5:00:00  0:00:00  unsure  unsure  unsure
+
+        Unknown time isn't rest, and may hold more driving.
+        Not ready: rested 1:00:00, with 9:00:00 to go, until 2027-03-01 23:00:00 UTC.
+
+        """,
+    }
+  })
+}
+
 test "a log with no entries fails, even with --ready" {
   with_office(() => {
     write_file("log/000001.log", each("", "junk\n"))

@@ -1,9 +1,62 @@
 // What `report` adds up, and which days it lists.
-import server/scenarios { CommandResult, run_command }
+import server/scenarios { CommandResult, run_command, write_file }
 import ../entries { Event }
+import ../zones
 import ./helpers { clock, rows_of, with_night, with_office, write_startup }
 
 with scenarios
+
+test "a boot with no reading is shared between the days that its neighbors allow" {
+  with_office(() => {
+    write_startup(1, [
+      (0s, :start("b1")),
+      (0s, clock("2027-03-01T20:00:00Z", 0s)),
+      (0s, :duty(:rest)),
+      (1h, :alive),
+    ])
+    write_startup(2, [(0s, :start("b2")), (0s, :duty(:driving)), (4h, :alive)])
+    write_startup(3, [
+      (0s, :start("b3")),
+      (0s, clock("2027-03-02T02:00:00Z", 0s)),
+      (0s, :duty(:rest)),
+      (1h, :alive),
+    ])
+    expect run_command("report log --drift 0") == CommandResult {
+      stdout: """
+        day         driving             rest     unknown
+        2027-03-01  2:00:00 to 3:00:00  1:00:00  20:00:00 to 21:00:00
+        2027-03-02  1:00:00 to 2:00:00  1:00:00  21:00:00 to 22:00:00
+
+        Unknown time isn't rest, and may hold more driving.
+
+        """,
+    }
+  })
+}
+
+test "the report's day is 23 hours long when the clocks go forward" {
+  with_office(() => {
+    write_file("/usr/share/zoneinfo/Europe/Berlin", zones.berlin())
+    write_startup(1, [
+      (0s, :start("b1")),
+      (0s, clock("2027-03-27T19:00:00Z", 0s)),
+      (0s, :duty(:driving)),
+      (3h, :duty(:rest)),
+      (14h, :duty(:driving)),
+      (20h, :stop),
+    ])
+    expect run_command("report log --drift 0 --zone Europe/Berlin") == CommandResult {
+      stdout: """
+        day         driving  rest      unknown
+        2027-03-27  3:00:00  1:00:00   20:00:00
+        2027-03-28  6:00:00  10:00:00  7:00:00
+
+        Unknown time isn't rest, and may hold more driving.
+
+        """,
+    }
+  })
+}
 
 fn report(options: Str = "") -> CommandResult { run_command("report log --drift 0 {options}") }
 

@@ -77,3 +77,49 @@ test "a reading that loses within its own startup can still stand" {
     }
   })
 }
+
+test "a tied vote sets both readings aside, and leaves the driving undated" {
+  with_office(() => {
+    write_startup(1, [
+      (0s, :start("b1")),
+      (0s, clock("2027-03-01T06:00:00Z")),
+      (0s, :duty(:driving)),
+      (2h, :duty(:rest)),
+      (3h, clock("2027-03-01T10:00:00Z")),
+    ])
+    expect run_command("report log --drift 0") == CommandResult {
+      exit_code: 3,
+      stdout: """
+        day  driving  rest  unknown
+
+        Unknown time isn't rest, and may hold more driving.
+        Driving that no clock reading can date, and that may fall on other days: 2:00:00
+
+        """,
+      stderr: outvoted_warning("1.2") + outvoted_warning("1.5"),
+    }
+  })
+}
+
+test "readings that outrun the drift are outvoted, however close together they are" {
+  with_office(() => {
+    write_startup(1, [
+      (0s, :start("b1")),
+      (0s, :duty(:driving)),
+      (0s, clock("2027-03-01T08:00:00Z", 0s)),
+      (1s, clock("2027-03-01T08:00:01.001Z", 0s)),
+      (2s, clock("2027-03-01T08:00:02.002Z", 0s)),
+    ])
+    expect run_command("timeline log") == CommandResult {
+      exit_code: 3,
+      stdout: """
+        entry  began at the earliest    at the latest            status                    lasted
+        1.1    2027-03-01 08:00:00 UTC  2027-03-01 08:00:01 UTC  unknown (no duty given)   0:00:00
+        1.2    2027-03-01 08:00:00 UTC  2027-03-01 08:00:01 UTC  driving                   0:00:01 to 0:00:03
+        1.5    2027-03-01 08:00:02 UTC  2027-03-01 08:00:03 UTC  unknown (end of the log)
+
+        """,
+      stderr: outvoted_warning("1.3") + outvoted_warning("1.5"),
+    }
+  })
+}
