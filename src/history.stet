@@ -2,14 +2,19 @@
 import ./entries { Duty, Elapsed, Entry }
 import ./truth { Period, World, could_boot, could_pass, lasts_until, precedes, was_on }
 
-pub table Status | title: Str {
-  driving        | "driving"
-  rest           | "rest"
-  undeclared     | "unknown (no duty given)"
-  lapsed         | "unknown (duty not repeated)"
-  off            | "unknown (recorder off)"
-  lost           | "unknown (entries lost)"
+// An interruption is time that the recorder can't vouch for, since it was off or its entries are
+// lost. The computer may have slept or booted in it.
+pub table Status | title: Str                    | is_interruption: Bool {
+  driving        | "driving"                     | false
+  rest           | "rest"                        | false
+  undeclared     | "unknown (no duty given)"     | false
+  lapsed         | "unknown (duty not repeated)" | false
+  off            | "unknown (recorder off)"      | true
+  lost           | "unknown (entries lost)"      | true
 }
+
+// The claims use this, so that a slip in the table can't change what they say.
+pub spec fn Status.counts_as_interruption(self) -> Bool { self is :off | :lost }
 
 pub spec fn Status.counts_as(self, duty: Duty) -> Bool {
   match duty {
@@ -28,7 +33,8 @@ pub data Leg { status: Status, boot: Boot, end: Entry }
 pub spec fn Leg.is_true(self, start: Entry, world: World) -> Bool {
   real = world.time_of(@end) - world.time_of(start)
   match @boot {
-    :same => could_pass(real, @end.elapsed - start.elapsed, world.drift, @status is :off | :lost)
+    :same =>
+      could_pass(real, @end.elapsed - start.elapsed, world.drift, @status.counts_as_interruption())
     :new => could_boot(real, @end.elapsed, world.drift)
     :unsure => real >= 0
   }
@@ -58,9 +64,11 @@ pub type History {
   claim every leg in @legs { @entries.has(leg.end) }
   claim @last_given == truth.last_given(@entries)
 
-  // Unless the recorder was off or entries are lost, it counted the leg's time, in one startup.
+  // Unless a leg is an interruption, the recorder counted its time, in one startup.
   claim every i, leg in @legs {
-    if leg.status is not :off | :lost { leg.boot is :same and @mark(i).startup == leg.end.startup }
+    if not leg.status.counts_as_interruption() {
+      leg.boot is :same and @mark(i).startup == leg.end.startup
+    }
   }
 
   // The duty of the last leg is still in force, unless the last entry gave one.

@@ -37,7 +37,7 @@ pub spec fn Stretch.lasted(self, world: World) -> Int { world.time_of(@to) - wor
 
 // Whether it really lasted its elapsed time, give or take the drift, if the recorder was on.
 spec fn Stretch.keeps_time(self, world: World) -> Bool {
-  @status is :off | :lost
+  @status.counts_as_interruption()
     or truth.could_pass(@lasted(world), @to.elapsed - @from.elapsed, world.drift, false)
 }
 
@@ -97,7 +97,7 @@ fn length_of(start: Entry, leg: Leg, drift: Drift) -> Length {
   }
 
   match leg.boot {
-    :same => real_length(leg.end.elapsed - start.elapsed, drift, leg.status is :off | :lost)
+    :same => real_length(leg.end.elapsed - start.elapsed, drift, leg.status.is_interruption)
     // The computer booted after the earlier entry, and has been counting since, asleep or not.
     :new => Length { shortest: real_length(leg.end.elapsed, drift, true).shortest, longest: none }
     :unsure => Length { shortest: 0, longest: none }
@@ -109,7 +109,7 @@ fn gap_to_vote_on(start: Entry, leg: Leg, drift: Drift) -> disputes.Gap {
   drift_ns = (leg.end.elapsed - start.elapsed) * drift
   disputes.Gap {
     length: length_of(start, leg, drift),
-    rounding_ns: if leg.status is :off | :lost {
+    rounding_ns: if leg.status.is_interruption {
       0
     } else {
       drift_ns.round_up(1_000_000) - drift_ns
@@ -138,7 +138,7 @@ fn Stretch.extend(edit self, next: Stretch, drift: Drift) {
   }
 
   (@to, @end) = (next.to, next.end)
-  @length = if @status is :off | :lost {
+  @length = if @status.is_interruption {
     @length.followed_by(next.length)
   } else {
     // Adding up the parts would round the drift outward once for each.
@@ -162,14 +162,15 @@ fn join(
   require marks.size == windows.size == legs.size + 1 and gaps.size == legs.size
   proved require every i, leg in legs { leg.end == marks[i + 1] }
   proved require every i, leg in legs {
-    leg.status is :off | :lost
+    leg.status.counts_as_interruption()
       or (leg.boot is :same and is_narrow(gaps[i], marks[i], leg.end, drift))
   }
 
   claim run_between(result, marks[0], marks[legs.size])
   claim result.last()?.status == legs.last()?.status
   claim every stretch in result {
-    stretch.status is :off | :lost or is_narrow(stretch.length, stretch.from, stretch.to, drift)
+    stretch.status.counts_as_interruption()
+      or is_narrow(stretch.length, stretch.from, stretch.to, drift)
   }
 
   claim every world: World, duty: Duty, period: Period {
@@ -231,7 +232,8 @@ pub fn Timeline.new(log: History, drift: Drift) -> Timeline {
 
   // No number of readings makes a stretch less sure, if the recorder was on throughout.
   claim every stretch in result.stretches {
-    stretch.status is :off | :lost or is_narrow(stretch.length, stretch.from, stretch.to, drift)
+    stretch.status.counts_as_interruption()
+      or is_narrow(stretch.length, stretch.from, stretch.to, drift)
   }
 
   // The stretches cover the whole log in its order, whatever any clock said.
