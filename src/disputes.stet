@@ -96,7 +96,7 @@ fn earlier_above(intervals: [Interval], members: [Group]) -> List<Group> {
 }
 
 // Whether no interval lies wholly below an earlier one.
-fn are_in_order(intervals: [Interval]) -> Bool {
+fn are_all_compatible(intervals: [Interval]) -> Bool {
   var highest_low = intervals.first()?.low else return true
   for interval in intervals {
     if interval.high < highest_low { return false }
@@ -109,7 +109,7 @@ fn are_in_order(intervals: [Interval]) -> Bool {
 // For each interval, gathers the earlier ones above it and the later ones below it.
 fn out_of_order(intervals: [Interval], members: [Group]) -> List<Group> {
   // Readings usually agree, and this is much quicker than the tree.
-  if are_in_order(intervals) { return List.filled(intervals.size, Group {}) }
+  if are_all_compatible(intervals) { return List.filled(intervals.size, Group {}) }
 
   var groups = earlier_above(intervals, members)
   backward = intervals.map(interval => interval.mirrored()).reversed()

@@ -41,11 +41,18 @@ pub spec fn Leg.is_true(self, start: Entry, world: World) -> Bool {
 }
 
 // How much of the period these legs spend in a duty, if they begin at `first`.
-pub spec fn spent(world: World, first: Entry, legs: [Leg], duty: Duty, period: Period) -> Int {
+pub spec fn spent_in_legs(
+  world: World,
+  first: Entry,
+  legs: [Leg],
+  duty: Duty,
+  period: Period,
+) -> Int {
   last = legs.last() else return 0
   earlier = legs[..legs.size - 1]
   overlap = world.overlap(earlier.last()?.end else first, last.end, period)
-  spent(world, first, earlier, duty, period) + if last.status.counts_as(duty) { overlap } else { 0 }
+  spent_in_legs(world, first, earlier, duty, period)
+    + if last.status.counts_as(duty) { overlap } else { 0 }
 }
 
 // A log without the heartbeats that change nothing. Each leg begins where the one before it ends.
@@ -107,7 +114,8 @@ pub type History {
   // Leaving heartbeats out moves no driving or rest, and adds none.
   claim @duty == truth.duty_at_end(@entries) and @given_at == truth.given_at(@entries)
   claim every world: World, duty: Duty, period: Period {
-    spent(world, @first, @legs, duty, period) == world.recorded(@entries, @lapse, duty, period)
+    spent_in_legs(world, @first, @legs, duty, period)
+      == world.recorded(@entries, @lapse, duty, period)
   }
 
 // Returns the entry that's reached after this many legs.

@@ -61,12 +61,12 @@ data OfficeOptions {
   trust_from: time.Date?,      // the first day on which a clock reading is believable
   trust_to: time.Date?,        // the last day on which a clock reading is believable
   lapse: Limit?,               // how long a duty counts unless it's repeated
-} where are_in_order(trust_from, trust_to), "--trust-from is after --trust-to"
+} where is_valid_range(trust_from, trust_to), "--trust-from is after --trust-to"
 
 data ReportOptions {
   from: time.Date?,  // the first day to list
   to: time.Date?,    // the last day to list
-} where are_in_order(from, to), "--from is after --to"
+} where is_valid_range(from, to), "--from is after --to"
 
 data ShiftOptions {
   max_driving: Limit = 11h,  // the most driving in a shift
@@ -97,14 +97,14 @@ ShiftOptions is cli.Cli {
   max_span as "--max-span DURATION"
 }
 
-fn are_in_order(from: time.Date?, to: time.Date?) -> Bool {
+fn is_valid_range(from: time.Date?, to: time.Date?) -> Bool {
   not (from is some(first) and to is some(last) and first.is_after(last))
 }
 
 fn tell(log: cli.File, news: News) { Console.print("saved {requests.tell(log.path(), news)}") }
 
 // Rounds outward to whole milliseconds.
-fn reading_of(now: Moment, accuracy: Accuracy) -> entries.Reading? {
+fn reading_around(now: Moment, accuracy: Accuracy) -> entries.Reading? {
   spec first = now.micros() - accuracy.micros()
   spec last = now.micros() + accuracy.micros()
   claim if result is some(reading) {
@@ -197,7 +197,7 @@ fn run(command: Command) -> u8 {
     :drive(log) => tell(log, :duty(:driving))
     :rest(log) => tell(log, :duty(:rest))
     :clock(log, now, options) => {
-      reading = reading_of(now.moment(), options.accuracy)
+      reading = reading_around(now.moment(), options.accuracy)
         else fail cli.invalid("dutylog", requests.Refusal.out_of_range.message)
       tell(log, :clock(reading))
     }

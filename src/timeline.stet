@@ -50,7 +50,12 @@ spec fn is_narrow(length: Length, from: Entry, to: Entry, drift: Int) -> Bool {
 }
 
 // How much of the period these stretches spend in a duty.
-pub spec fn spent(world: World, stretches: [Stretch], duty: Duty, period: Period) -> Int {
+pub spec fn spent_in_stretches(
+  world: World,
+  stretches: [Stretch],
+  duty: Duty,
+  period: Period,
+) -> Int {
   stretches.sum(stretch => {
     if stretch.status.counts_as(duty) { world.overlap(stretch.from, stretch.to, period) } else { 0 }
   })
@@ -118,7 +123,7 @@ fn gap_to_vote_on(start: Entry, leg: Leg, drift: Drift) -> disputes.Gap {
   }
 }
 
-fn reading_of(entry: Entry) -> Window {
+fn window_of(entry: Entry) -> Window {
   :clock(reading) = entry.event else return Window {}
   Window { earliest: reading.earliest, latest: reading.latest }
 }
@@ -147,7 +152,7 @@ fn Stretch.extend(edit self, next: Stretch, drift: Drift) {
 }
 
 // Whether each mark really lies in its window, and is as far from the next as their gap says.
-spec fn are_true(world: World, marks: [Entry], windows: [Window], gaps: [Length]) -> Bool {
+spec fn marks_are_placed(world: World, marks: [Entry], windows: [Window], gaps: [Length]) -> Bool {
   placement.could_be_true(marks.map(mark => Int(world.time_of(mark))), windows, gaps)
 }
 
@@ -174,13 +179,14 @@ fn join(
   }
 
   claim every world: World, duty: Duty, period: Period {
-    spent(world, result, duty, period) == history.spent(world, marks[0], legs, duty, period)
+    spent_in_stretches(world, result, duty, period)
+      == history.spent_in_legs(world, marks[0], legs, duty, period)
   }
 
   claim every world: World {
     if world.drift == drift
         and (every i, leg in legs { leg.is_true(marks[i], world) })
-        and are_true(world, marks, windows, gaps) {
+        and marks_are_placed(world, marks, windows, gaps) {
       every stretch in result { stretch.is_true(world) }
     }
   }
@@ -190,8 +196,8 @@ fn join(
     invariant run_between(stretches, marks[0], marks[i])
     invariant if stretches.last() is some(last) { last.end == windows[i] }
     invariant every world: World, duty: Duty, period: Period {
-      spent(world, stretches, duty, period)
-        == history.spent(world, marks[0], legs[..i], duty, period)
+      spent_in_stretches(world, stretches, duty, period)
+        == history.spent_in_legs(world, marks[0], legs[..i], duty, period)
     }
 
     stretch = Stretch {
@@ -244,13 +250,13 @@ pub fn Timeline.new(log: History, drift: Drift) -> Timeline {
   // Any moment is shown as driving or rest just if the recorder was on, had been told so, and the
   // duty hadn't lapsed.
   claim every world: World, duty: Duty, period: Period {
-    spent(world, result.stretches, duty, period)
+    spent_in_stretches(world, result.stretches, duty, period)
       == world.recorded(log.entries, log.lapse, duty, period)
   }
 
   marks = log.marks()
   gaps = List.filled_by(log.legs.size, i => length_of(marks[i], log.legs[i], drift))
-  var known = marks.map(reading_of)
+  var known = marks.map(window_of)
   outvoted = disputes.outvoted(
     known,
     List.filled_by(log.legs.size, i => gap_to_vote_on(marks[i], log.legs[i], drift)),
@@ -260,7 +266,7 @@ pub fn Timeline.new(log: History, drift: Drift) -> Timeline {
 
   prove every mark in marks { log.entries.has(mark) }
   prove every i, mark in marks {
-    known[i] == if outvoted.has(i) { Window {} } else { reading_of(mark) }
+    known[i] == if outvoted.has(i) { Window {} } else { window_of(mark) }
   }
 
   // No entry comes twice, so one that's set aside isn't still in use at another position.
@@ -282,7 +288,7 @@ pub fn Timeline.new(log: History, drift: Drift) -> Timeline {
     if world.drift == drift
         and world.explains(log.entries)
         and world.bears_out(log.entries, set_aside) {
-      are_true(world, marks, known, gaps)
+      marks_are_placed(world, marks, known, gaps)
     }
   }
 
@@ -348,7 +354,9 @@ pub proof fn silence_is_never_credited(
 ) {
   require world.explains(log.entries)
   require log.lapse is some(lapse) and is_silent(world, log.entries, duty, period, lapse)
-  claim if Timeline(log, drift) returns placed { spent(world, placed.stretches, duty, period) == 0 }
+  claim if Timeline(log, drift) returns placed {
+    spent_in_stretches(world, placed.stretches, duty, period) == 0
+  }
 
   if log.lapse is some(lapse) {
     silence_is_unrecorded(world, log.entries, duty, period, lapse)

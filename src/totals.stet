@@ -50,7 +50,7 @@ pub fn Ledger.new(stretches: [Stretch]) -> Ledger {
 }
 
 // Whether the stretches really happened as shown, one straight after another.
-spec fn are_true(world: World, stretches: [Stretch]) -> Bool {
+spec fn happened_as_shown(world: World, stretches: [Stretch]) -> Bool {
   (every stretch in stretches { stretch.is_true(world) })
     and every i in 1..stretches.size { stretches[i - 1].to == stretches[i].from }
 }
@@ -85,7 +85,7 @@ fn Day.share_of(self, stretch: Stretch) -> Amount {
 fn Day.add_shares(self, stretches: [Stretch], duty: Duty) -> Amount {
   claim every world: World {
     if every stretch in stretches { stretch.is_true(world) } {
-      result.allows(timeline.spent(world, stretches, duty, @period()))
+      result.allows(timeline.spent_in_stretches(world, stretches, duty, @period()))
     }
   }
 
@@ -107,8 +107,8 @@ fn Day.add_shares(self, stretches: [Stretch], duty: Duty) -> Amount {
 fn Day.spent(self, stretches: [Stretch], running: [Int], duty: Duty) -> Amount {
   proved require are_running_totals(running, stretches, duty)
   claim every world: World {
-    if are_true(world, stretches) {
-      result.allows(timeline.spent(world, stretches, duty, @period()))
+    if happened_as_shown(world, stretches) {
+      result.allows(timeline.spent_in_stretches(world, stretches, duty, @period()))
     }
   }
 
@@ -132,16 +132,18 @@ fn Day.spent(self, stretches: [Stretch], running: [Int], duty: Duty) -> Amount {
   vague = running[end_vague] - running[first_vague]
 
   prove every world: World {
-    if are_true(world, stretches) {
+    if happened_as_shown(world, stretches) {
       before.least + after.least
-        <= timeline.spent(world, stretches, duty, @period())
+        <= timeline.spent_in_stretches(world, stretches, duty, @period())
         <= before.most + vague + after.most
     }
   } by {
     earlier_ones_miss(world, stretches, duty, @period(), first)
     later_ones_miss(world, stretches, duty, @period(), end)
     totals_cover(world, running, stretches, duty, @period(), first_vague, end_vague)
-    prove before.allows(timeline.spent(world, stretches[first..first_vague], duty, @period()))
+    prove before.allows(
+      timeline.spent_in_stretches(world, stretches[first..first_vague], duty, @period())
+    )
   }
 
   Amount { least: before.least + after.least, most: before.most + vague + after.most }
@@ -155,9 +157,9 @@ proof fn earlier_ones_miss(
   period: Period,
   end: Int,
 ) {
-  require are_true(world, stretches) and 0 <= end <= stretches.size
+  require happened_as_shown(world, stretches) and 0 <= end <= stretches.size
   require end == 0 or world.time_of(stretches[end - 1].to) <= period.start
-  claim timeline.spent(world, stretches[..end], duty, period) == 0
+  claim timeline.spent_in_stretches(world, stretches[..end], duty, period) == 0
 
   if end > 0 { earlier_ones_miss(world, stretches, duty, period, end - 1) }
 }
@@ -170,9 +172,9 @@ proof fn later_ones_miss(
   period: Period,
   first: Int,
 ) {
-  require are_true(world, stretches) and 0 <= first <= stretches.size
+  require happened_as_shown(world, stretches) and 0 <= first <= stretches.size
   require first == stretches.size or world.time_of(stretches[first].from) >= period.end
-  claim timeline.spent(world, stretches[first..], duty, period) == 0
+  claim timeline.spent_in_stretches(world, stretches[first..], duty, period) == 0
 
   if first < stretches.size { later_ones_miss(world, stretches, duty, period, first + 1) }
 }
@@ -187,10 +189,10 @@ proof fn totals_cover(
   first: Int,
   end: Int,
 ) {
-  require are_true(world, stretches) and are_running_totals(running, stretches, duty)
+  require happened_as_shown(world, stretches) and are_running_totals(running, stretches, duty)
   require 0 <= first <= end <= stretches.size
   claim 0
-    <= timeline.spent(world, stretches[first..end], duty, period)
+    <= timeline.spent_in_stretches(world, stretches[first..end], duty, period)
     <= running[end] - running[first]
 
   if first < end {
@@ -201,11 +203,11 @@ proof fn totals_cover(
 // All of the day that isn't recorded driving or rest is unknown, even before or after the log.
 pub fn Day.totals(self, ledger: Ledger) -> Totals {
   claim every world: World {
-    driven = timeline.spent(world, ledger.stretches, :driving, @period())
-    rested = timeline.spent(world, ledger.stretches, :rest, @period())
+    driven = timeline.spent_in_stretches(world, ledger.stretches, :driving, @period())
+    rested = timeline.spent_in_stretches(world, ledger.stretches, :rest, @period())
 
     // Real stretches don't overlap, so they can't add up to more than the day.
-    if are_true(world, ledger.stretches) and driven + rested <= @end - @start {
+    if happened_as_shown(world, ledger.stretches) and driven + rested <= @end - @start {
       result.driving.allows(driven)
         and result.rest.allows(rested)
         and result.unknown.allows(@end - @start - driven - rested)

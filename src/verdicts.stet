@@ -22,7 +22,7 @@ pub data Piece { from: Entry, to: Entry, least: Int }
 pub type Verdict = over(List<Piece>) | within | within_so_far | unsure
 
 // Whether each stretch really lasted as shown, and ended as the next began.
-spec fn are_true(world: World, stretches: [Stretch]) -> Bool {
+spec fn lasted_as_shown(world: World, stretches: [Stretch]) -> Bool {
   (every stretch in stretches { stretch.length.allows(stretch.lasted(world)) })
     and every i in 1..stretches.size { stretches[i - 1].to == stretches[i].from }
 }
@@ -59,7 +59,7 @@ spec fn Rule.reached(self, world: World, stretches: [Stretch], piece: Piece) -> 
   if @measure is :span { return piece.least <= end - start }
   every period: Period {
     if period.start <= start and end <= period.end {
-      piece.least <= timeline.spent(world, stretches, :driving, period)
+      piece.least <= timeline.spent_in_stretches(world, stretches, :driving, period)
     }
   }
 }
@@ -154,7 +154,7 @@ fn Rule.could_pause_in(self, length: Length) -> Bool {
 fn Rule.pieces(self, stretches: [Stretch]) -> List<Piece> {
   claim every piece in result { piece.is_driven(stretches) }
   claim every world: World {
-    if are_true(world, stretches) {
+    if lasted_as_shown(world, stretches) {
       every piece in result {
         @had_no_pause(world, stretches, piece) and @reached(world, stretches, piece)
       }
@@ -165,7 +165,7 @@ fn Rule.pieces(self, stretches: [Stretch]) -> List<Piece> {
   for i, stretch in stretches {
     invariant every piece in pieces { piece.is_driven(stretches) }
     invariant every world: World {
-      if are_true(world, stretches) and pieces.last() is some(piece) {
+      if lasted_as_shown(world, stretches) and pieces.last() is some(piece) {
         i > 0
           and world.time_of(piece.from) <= world.time_of(piece.to)
           and since_driving.allows(world.time_of(stretches[i - 1].to) - world.time_of(piece.to))
@@ -173,17 +173,19 @@ fn Rule.pieces(self, stretches: [Stretch]) -> List<Piece> {
     }
 
     invariant every world: World, period: Period {
-      if are_true(world, stretches) { timeline.spent(world, stretches[..i], :driving, period) >= 0 }
+      if lasted_as_shown(world, stretches) {
+        timeline.spent_in_stretches(world, stretches[..i], :driving, period) >= 0
+      }
     }
 
     invariant every world: World {
-      if are_true(world, stretches) {
+      if lasted_as_shown(world, stretches) {
         every piece in pieces { @had_no_pause(world, stretches, piece) }
       }
     }
 
     invariant every world: World {
-      if are_true(world, stretches) {
+      if lasted_as_shown(world, stretches) {
         every piece in pieces { @reached(world, stretches[..i], piece) }
       }
     }
@@ -209,7 +211,9 @@ fn Rule.pieces(self, stretches: [Stretch]) -> List<Piece> {
 // Takes all unknown time for driving, and only a rest that's surely long enough for a pause.
 fn Rule.could_be_broken(self, stretches: [Stretch]) -> Bool {
   claim every world: World, period: Period {
-    if not result and are_true(world, stretches) and @may_lack_pause(world, stretches, period) {
+    if not result
+        and lasted_as_shown(world, stretches)
+        and @may_lack_pause(world, stretches, period) {
       @allows(world, stretches, period)
     }
   }
@@ -217,7 +221,7 @@ fn Rule.could_be_broken(self, stretches: [Stretch]) -> Bool {
   var measured = placement.no_time, has_set_off = false
   for i, stretch in stretches {
     invariant every world: World {
-      if are_true(world, stretches) {
+      if lasted_as_shown(world, stretches) {
         every k in 0..i {
           world.time_of(stretches[k].to) <= world.time_of(stretches[i - 1].to)
         }
@@ -228,7 +232,7 @@ fn Rule.could_be_broken(self, stretches: [Stretch]) -> Bool {
     invariant every world: World, period: Period {
       if @measure is :driving
           and i > 0
-          and are_true(world, stretches)
+          and lasted_as_shown(world, stretches)
           and @may_lack_pause(world, stretches, period)
           and world.time_of(stretches[i - 1].to) <= period.end
           and measured.longest is some(longest) {
@@ -239,7 +243,7 @@ fn Rule.could_be_broken(self, stretches: [Stretch]) -> Bool {
     invariant every world: World, period: Period {
       if @measure is :span
           and i > 0
-          and are_true(world, stretches)
+          and lasted_as_shown(world, stretches)
           and @may_lack_pause(world, stretches, period)
           and world.time_of(stretches[i - 1].to) <= period.end
           and may_be_driving(world, stretches[..i], period.start) {
@@ -251,7 +255,7 @@ fn Rule.could_be_broken(self, stretches: [Stretch]) -> Bool {
     }
 
     invariant every world: World, period: Period {
-      if are_true(world, stretches) and @may_lack_pause(world, stretches, period) {
+      if lasted_as_shown(world, stretches) and @may_lack_pause(world, stretches, period) {
         @allows(world, stretches[..i], period)
       }
     }
@@ -272,7 +276,7 @@ fn Rule.could_be_broken(self, stretches: [Stretch]) -> Bool {
 // `stretches` are those of the whole log.
 pub fn Rule.judge(self, stretches: [Stretch], shift: Shift) -> Verdict {
   claim every world: World {
-    if are_true(world, stretches) and shift.is_between_rests(stretches, @pause) {
+    if lasted_as_shown(world, stretches) and shift.is_between_rests(stretches, @pause) {
       @bears_out(world, stretches, shift, result)
     }
   }
@@ -285,7 +289,7 @@ pub fn Rule.judge(self, stretches: [Stretch], shift: Shift) -> Verdict {
   if shift.start == 0 or @could_be_broken(own) { return :unsure }
 
   prove every world: World {
-    if are_true(world, stretches) and shift.is_between_rests(stretches, @pause) {
+    if lasted_as_shown(world, stretches) and shift.is_between_rests(stretches, @pause) {
       @was_kept(world, stretches, shift, shift.end == stretches.size)
     }
   } by {

@@ -2,7 +2,7 @@
 part of verdicts
 
 proof fn time_runs_forward(world: World, stretches: [Stretch]) {
-  require are_true(world, stretches)
+  require lasted_as_shown(world, stretches)
   claim every i in 0..stretches.size {
     every k in 0..i {
       world.time_of(stretches[k].to) <= world.time_of(stretches[i].from)
@@ -20,7 +20,7 @@ proof fn rests_fence_in(
   rule: Rule,
   period: Period,
 ) {
-  require are_true(world, stretches) and shift.is_between_rests(stretches, rule.pause)
+  require lasted_as_shown(world, stretches) and shift.is_between_rests(stretches, rule.pause)
   require world.time_of(stretches[shift.start].from) <= period.end
   require period.start <= world.time_of(stretches[shift.end - 1].to)
   require shift.start > 0 and rule.may_lack_pause(world, stretches, period)
@@ -44,12 +44,12 @@ proof fn rests_fence_in(
 }
 
 proof fn kept_inside_is_kept(world: World, stretches: [Stretch], shift: Shift, rule: Rule) {
-  require are_true(world, stretches)
+  require lasted_as_shown(world, stretches)
     and shift.is_between_rests(stretches, rule.pause)
     and shift.start > 0
   require every period: Period {
     own = stretches[shift.start..shift.end]
-    if are_true(world, own) and rule.may_lack_pause(world, own, period) {
+    if lasted_as_shown(world, own) and rule.may_lack_pause(world, own, period) {
       rule.allows(world, own, period)
     }
   }
