@@ -6,13 +6,14 @@ import system
 import time
 import unix
 import zone { Zone }
+import ./drift { Drift }
 import ./entries { Entry }
 import ./logs
 import ./placement { Window }
 import ./readiness
 import ./recorder
 import ./requests { News }
-import ./timeline { Drift, Timeline }
+import ./timeline { Timeline }
 import ./trust
 import ./verdicts { Rule }
 import ./views

@@ -1,8 +1,9 @@
 // Says whether the driver has had a long rest by the end of the log. All numbers are in
 // milliseconds.
+import ./drift { Drift }
 import ./history { History }
 import ./shifts
-import ./timeline { Drift, Stretch, Timeline }
+import ./timeline { Stretch, Timeline }
 import ./truth { Period, World }
 
 pub type Readiness =

@@ -5,12 +5,12 @@ import json
 import net
 import sockets
 import tasks
+import ./drift
 import ./entries { Elapsed, Entry, Event }
 import ./kernel { Uptime }
 import ./listening { Listener }
 import ./logs
 import ./requests { Reply, Request }
-import ./timeline
 import ./truth
 
 // A power cut turns at most this much of the time before it into unknown time.
@@ -58,7 +58,7 @@ fn event_for(request: Request, at: Elapsed, may_have_slept: Bool) -> Event? {
   match request.news {
     :duty(duty) => :duty(duty)
     :clock(reading) => {
-      age = timeline.real_length(at - request.sent_at, timeline.max_drift, may_have_slept)
+      age = drift.real_length(at - request.sent_at, drift.max_drift, may_have_slept)
       longest = age.longest else panic("a counted time has a limit")
       :clock(try entries.reading_between(reading.earliest + age.shortest, reading.latest + longest))
     }

@@ -3,6 +3,7 @@ import system { FakeDisk, FakeLog }
 import time
 import unix { FakeProcess }
 import ./entries { Reading }
+import ./timeline
 
 with Fs, Disk, FileInfo, FileControl = FakeDisk.new(),
   Process = FakeProcess.new(),

@@ -1,3 +1,4 @@
+import ./drift { max_drift }
 import ./entries { Event, Reading }
 import ./history { history_of }
 import ./trips { Step, Trip }

@@ -1,7 +1,8 @@
 // Adds up a day's driving, rest and unknown time. All numbers are in milliseconds.
+import ./drift { Drift }
 import ./entries { Duty, Entry }
 import ./history { History }
-import ./timeline { Drift, Stretch, Timeline }
+import ./timeline { Stretch, Timeline }
 import ./truth { Period, World }
 
 // A day runs up to its end, and doesn't include it.

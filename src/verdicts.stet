@@ -1,11 +1,12 @@
 // Judges a shift against a driving limit. All numbers are in milliseconds.
 part proofs/verdicts
 
+import ./drift { Drift }
 import ./entries { Entry }
 import ./history { History }
 import ./placement { Length }
 import ./shifts { Shift }
-import ./timeline { Drift, Stretch, Timeline }
+import ./timeline { Stretch, Timeline }
 import ./truth { Period, World }
 
 // A span is all of the time from the first driving through the last.

@@ -1,6 +1,7 @@
+import ./drift { Drift }
 import ./entries { Entry }
 import ./history { history_of }
-import ./timeline { Drift, Timeline }
+import ./timeline { Timeline }
 
 test "a day is 23 or 25 hours long when the clocks change" {
   berlin = zone.parse_posix("CET-1CEST,M3.5.0,M10.5.0/3") else panic("not a zone")
