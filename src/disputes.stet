@@ -3,15 +3,23 @@
 // Two readings are rivals if the time between them is less, or more, than the log allows. If no two
 // are rivals, they can all be true together. A receiver that has lost its date can make rivals of
 // billions of pairs, so the pairs are never listed.
-import ./placement { Length, Window }
-
-const ns_per_ms = 1_000_000
+import ./drift { Drift, FineLength, fine_length_of, ns_per_ms }
+import ./entries { Entry }
+import ./history { Leg }
+import ./placement { Window }
 
 // What lies between one position and the next.
 pub data Gap {
-  length: Length,
-  rounding_ns: Int,  // how much each side of the length was widened, to make whole milliseconds
+  length: FineLength,
   is_restart: Bool,  // whether the next position is in another startup
+}
+
+// Leg i runs from mark i to the next.
+pub fn gaps_of(legs: [Leg], marks: [Entry], drift: Drift) -> List<Gap> {
+  List.filled_by(legs.size, i => Gap {
+    length: fine_length_of(marks[i], legs[i], drift),
+    is_restart: legs[i].end.startup != marks[i].startup,
+  })
 }
 
 // In nanoseconds.
@@ -30,8 +38,7 @@ data Witness {
 }
 
 // The time between two readings is rounded outward just once, however many gaps it's made of. So
-// the gaps are added up without their rounding, and each reading gets the whole of its last
-// millisecond.
+// the gaps are added up in nanoseconds, and each reading gets the whole of its last millisecond.
 fn witnesses_in(known: [Window], gaps: [Gap]) -> List<Witness> {
   var witnesses = List<Witness>()
   var shortest: i128 = 0
@@ -52,12 +59,8 @@ fn witnesses_in(known: [Window], gaps: [Gap]) -> List<Witness> {
 
     gap = gaps.get(position) else break
     if gap.is_restart { restarts += 1 }
-    shortest += i128(gap.length.shortest) * ns_per_ms + gap.rounding_ns
-    if gap.length.longest is some(most) {
-      longest += i128(most) * ns_per_ms - gap.rounding_ns
-    } else {
-      open_gaps += 1
-    }
+    shortest += gap.length.shortest_ns
+    if gap.length.longest_ns is some(most) { longest += most } else { open_gaps += 1 }
   }
 
   witnesses

@@ -1,15 +1,15 @@
+import ./placement { Length }
+
 fn at(moment: Int) -> Window { Window { earliest: moment, latest: moment } }
 
 const power_cut = Gap {
-  length: Length { shortest: 1, longest: none },
-  rounding_ns: 0,
+  length: FineLength { shortest_ns: 1_000_000, longest_ns: none },
   is_restart: true,
 }
 
 test "a stray reading is outvoted, wherever it comes and whichever way it's wrong" {
   ten = Gap {
-    length: Length { shortest: 10, longest: 10 },
-    rounding_ns: 0,
+    length: FineLength { shortest_ns: 10_000_000, longest_ns: 10_000_000 },
     is_restart: each(false, true),
   }
 
@@ -31,6 +31,18 @@ type Small = Int where 0 <= it <= 4
 type Hour = Int where 0 <= it <= 30
 type Quarters = Int where 0 <= it <= 3
 
+// The model counts whole milliseconds. Each side of the length was widened by `rounding_ns`.
+data RoundedGap { length: Length, rounding_ns: Int, is_restart: Bool }
+
+fn RoundedGap.unrounded(self) -> Gap {
+  length = FineLength {
+    shortest_ns: u64(@length.shortest * 1_000_000 + @rounding_ns),
+    longest_ns: @length.longest.map(ms => u64(ms * 1_000_000 - @rounding_ns)),
+  }
+
+  Gap { length, is_restart: @is_restart }
+}
+
 data Sample {
   reading: (Hour, Small)?,
   shortest: Small,
@@ -43,7 +55,7 @@ test "the vote agrees with comparing every pair, and what stands can all be true
   samples: List<Sample>,
 ) {
   gaps = samples.map(sample => {
-    Gap {
+    RoundedGap {
       length: Length {
         shortest: sample.shortest,
         longest: sample.slack.map(slack => sample.shortest + slack),
@@ -67,14 +79,14 @@ test "the vote agrees with comparing every pair, and what stands can all be true
   voters = positions.filter(i => at_home[i].all(j => at_home[j].size > at_home[i].size))
   scores = positions.map(i => rivals[i].count(j => voters.has(j)))
   expected = positions.filter(i => rivals[i].any(j => scores[j] <= scores[i]))
-  expect outvoted(known, gaps) == expected
+  expect outvoted(known, gaps.map(gap => gap.unrounded())) == expected
 
   for position in expected { known[position] = Window {} }
   expect not placement.place(known, gaps.map(gap => gap.length)).any(window => window.is_empty())
 }
 
 // Tries every pair of times that the two readings allow.
-fn clash(known: [Window], gaps: [Gap], first: Int, second: Int) -> Bool {
+fn clash(known: [Window], gaps: [RoundedGap], first: Int, second: Int) -> Bool {
   (some(a), some(b)) = (known[first].earliest, known[first].latest) else return false
   (some(c), some(d)) = (known[second].earliest, known[second].latest) else return false
   rounding = gaps[first..second].sum(gap => gap.rounding_ns) / 1_000_000

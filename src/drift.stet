@@ -13,7 +13,16 @@ pub const max_drift = 100_000
 // The kernel measures sleep by reading a clock with whole seconds before it and after it.
 const sleep_error_ms = 2000
 
-// Returns how much time really passed while the computer counted this many milliseconds.
+pub const ns_per_ms = 1_000_000
+
+// A length in nanoseconds. These can be added up without widening the sum by a rounding for each.
+pub data FineLength { shortest_ns: u64, longest_ns: u64? }
+
+// Returns how far the count may be off. A part in a million of a millisecond is a nanosecond.
+fn drift_ns(counted: Elapsed, drift: Drift) -> Int { counted * drift }
+
+// Returns how much time really passed while the computer counted this many milliseconds, with the
+// drift rounded outward.
 pub fn real_length(counted: Elapsed, drift: Drift, may_have_slept: Bool) -> Length {
   claim every real: Int {
     if truth.could_pass(real, counted, drift, may_have_slept) { result.allows(real) }
@@ -26,7 +35,8 @@ pub fn real_length(counted: Elapsed, drift: Drift, may_have_slept: Bool) -> Leng
       truth.could_pass(real, counted, drift, may_have_slept)
     }
 
-  error = (counted * drift).ceil_div(1_000_000) + if may_have_slept { sleep_error_ms } else { 0 }
+  error = drift_ns(counted, drift).ceil_div(ns_per_ms)
+    + if may_have_slept { sleep_error_ms } else { 0 }
   Length { shortest: max(counted - error, 0), longest: counted + error }
 }
 
@@ -44,4 +54,18 @@ pub fn length_of(start: Entry, leg: Leg, drift: Drift) -> Length {
     :new => Length { shortest: real_length(leg.end.elapsed, drift, true).shortest, longest: none }
     :unsure => Length { shortest: 0, longest: none }
   }
+}
+
+fn in_ns(ms: Int) -> u64 { u64(ms) * ns_per_ms }
+
+// The same as `length_of`, but the drift is only rounded for an interruption.
+pub fn fine_length_of(start: Entry, leg: Leg, drift: Drift) -> FineLength {
+  if leg.status.is_interruption {
+    Length { shortest, longest } = length_of(start, leg, drift)
+    return FineLength { shortest_ns: in_ns(shortest), longest_ns: longest.map(in_ns) }
+  }
+
+  counted = leg.end.elapsed - start.elapsed
+  error = u64(drift_ns(counted, drift))
+  FineLength { shortest_ns: in_ns(counted) - error, longest_ns: in_ns(counted) + error }
 }

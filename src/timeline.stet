@@ -69,20 +69,6 @@ pub data Timeline {
   last_given: Duty?,            // the last duty given, which may have no stretch
 }
 
-fn gap_to_vote_on(start: Entry, leg: Leg, drift: Drift) -> disputes.Gap {
-  // A part in a million of a millisecond is a nanosecond.
-  drift_ns = (leg.end.elapsed - start.elapsed) * drift
-  disputes.Gap {
-    length: length_of(start, leg, drift),
-    rounding_ns: if leg.status.is_interruption {
-      0
-    } else {
-      drift_ns.round_up(1_000_000) - drift_ns
-    },
-    is_restart: leg.end.startup != start.startup,
-  }
-}
-
 fn window_of(entry: Entry) -> Window {
   :clock(reading) = entry.event else return Window {}
   Window { earliest: reading.earliest, latest: reading.latest }
@@ -217,10 +203,7 @@ pub fn Timeline.new(log: History, drift: Drift) -> Timeline {
   marks = log.marks()
   gaps = List.filled_by(log.legs.size, i => length_of(marks[i], log.legs[i], drift))
   var known = marks.map(window_of)
-  outvoted = disputes.outvoted(
-    known,
-    List.filled_by(log.legs.size, i => gap_to_vote_on(marks[i], log.legs[i], drift)),
-  )
+  outvoted = disputes.outvoted(known, disputes.gaps_of(log.legs, marks, drift))
   for position in outvoted { known[position] = Window {} }
   set_aside = outvoted.map(position => marks[position])
 
