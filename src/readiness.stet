@@ -3,7 +3,8 @@
 import ./drift { Drift }
 import ./history { History }
 import ./shifts
-import ./timeline { Stretch, Timeline }
+import ./stretches { Stretch, spent_in_stretches }
+import ./timeline { Timeline }
 import ./truth { Period, World }
 
 pub type Readiness =
@@ -76,7 +77,7 @@ proof fn only_the_last_counts(world: World, stretches: [Stretch], period: Period
   require every stretch in stretches { stretch.is_true(world) }
   require every i in 1..stretches.size { stretches[i - 1].to == stretches[i].from }
   require if stretches.last() is some(last) { world.time_of(last.from) <= period.start }
-  claim timeline.spent_in_stretches(world, stretches, :rest, period)
+  claim spent_in_stretches(world, stretches, :rest, period)
     == if stretches.last() is some(last) and last.status is :rest {
       world.overlap(last.from, last.to, period)
     } else {

@@ -1,6 +1,6 @@
 // Divides a timeline into shifts, which lie between its long rests.
 import ./placement { Length }
-import ./timeline { Stretch }
+import ./stretches { Stretch }
 import ./truth { World }
 
 // The positions of a run of stretches. It goes up to `end`, and doesn't include it.

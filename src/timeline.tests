@@ -1,6 +1,7 @@
 import ./drift { max_drift }
 import ./entries { Event, Reading }
 import ./history { history_of }
+import ./placement { Length }
 import ./trips { Step, Trip }
 
 fn has(window: Window, moment: Int) -> Bool {

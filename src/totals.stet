@@ -2,7 +2,8 @@
 import ./drift { Drift }
 import ./entries { Duty, Entry }
 import ./history { History }
-import ./timeline { Stretch, Timeline }
+import ./stretches { Stretch, spent_in_stretches }
+import ./timeline { Timeline }
 import ./truth { Period, World }
 
 // A day runs up to its end, and doesn't include it.
@@ -86,7 +87,7 @@ fn Day.share_of(self, stretch: Stretch) -> Amount {
 fn Day.add_shares(self, stretches: [Stretch], duty: Duty) -> Amount {
   claim every world: World {
     if every stretch in stretches { stretch.is_true(world) } {
-      result.allows(timeline.spent_in_stretches(world, stretches, duty, @period()))
+      result.allows(spent_in_stretches(world, stretches, duty, @period()))
     }
   }
 
@@ -109,7 +110,7 @@ fn Day.spent(self, stretches: [Stretch], running: [Int], duty: Duty) -> Amount {
   proved require are_running_totals(running, stretches, duty)
   claim every world: World {
     if happened_as_shown(world, stretches) {
-      result.allows(timeline.spent_in_stretches(world, stretches, duty, @period()))
+      result.allows(spent_in_stretches(world, stretches, duty, @period()))
     }
   }
 
@@ -135,16 +136,14 @@ fn Day.spent(self, stretches: [Stretch], running: [Int], duty: Duty) -> Amount {
   prove every world: World {
     if happened_as_shown(world, stretches) {
       before.least + after.least
-        <= timeline.spent_in_stretches(world, stretches, duty, @period())
+        <= spent_in_stretches(world, stretches, duty, @period())
         <= before.most + vague + after.most
     }
   } by {
     earlier_ones_miss(world, stretches, duty, @period(), first)
     later_ones_miss(world, stretches, duty, @period(), end)
     totals_cover(world, running, stretches, duty, @period(), first_vague, end_vague)
-    prove before.allows(
-      timeline.spent_in_stretches(world, stretches[first..first_vague], duty, @period())
-    )
+    prove before.allows(spent_in_stretches(world, stretches[first..first_vague], duty, @period()))
   }
 
   Amount { least: before.least + after.least, most: before.most + vague + after.most }
@@ -160,7 +159,7 @@ proof fn earlier_ones_miss(
 ) {
   require happened_as_shown(world, stretches) and 0 <= end <= stretches.size
   require end == 0 or world.time_of(stretches[end - 1].to) <= period.start
-  claim timeline.spent_in_stretches(world, stretches[..end], duty, period) == 0
+  claim spent_in_stretches(world, stretches[..end], duty, period) == 0
 
   if end > 0 { earlier_ones_miss(world, stretches, duty, period, end - 1) }
 }
@@ -175,7 +174,7 @@ proof fn later_ones_miss(
 ) {
   require happened_as_shown(world, stretches) and 0 <= first <= stretches.size
   require first == stretches.size or world.time_of(stretches[first].from) >= period.end
-  claim timeline.spent_in_stretches(world, stretches[first..], duty, period) == 0
+  claim spent_in_stretches(world, stretches[first..], duty, period) == 0
 
   if first < stretches.size { later_ones_miss(world, stretches, duty, period, first + 1) }
 }
@@ -193,7 +192,7 @@ proof fn totals_cover(
   require happened_as_shown(world, stretches) and are_running_totals(running, stretches, duty)
   require 0 <= first <= end <= stretches.size
   claim 0
-    <= timeline.spent_in_stretches(world, stretches[first..end], duty, period)
+    <= spent_in_stretches(world, stretches[first..end], duty, period)
     <= running[end] - running[first]
 
   if first < end {
@@ -204,8 +203,8 @@ proof fn totals_cover(
 // All of the day that isn't recorded driving or rest is unknown, even before or after the log.
 pub fn Day.totals(self, ledger: Ledger) -> Totals {
   claim every world: World {
-    driven = timeline.spent_in_stretches(world, ledger.stretches, :driving, @period())
-    rested = timeline.spent_in_stretches(world, ledger.stretches, :rest, @period())
+    driven = spent_in_stretches(world, ledger.stretches, :driving, @period())
+    rested = spent_in_stretches(world, ledger.stretches, :rest, @period())
 
     // Real stretches don't overlap, so they can't add up to more than the day.
     if happened_as_shown(world, ledger.stretches) and driven + rested <= @end - @start {

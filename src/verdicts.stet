@@ -6,7 +6,8 @@ import ./entries { Entry }
 import ./history { History }
 import ./placement { Length }
 import ./shifts { Shift }
-import ./timeline { Stretch, Timeline }
+import ./stretches { Stretch, spent_in_stretches }
+import ./timeline { Timeline }
 import ./truth { Period, World }
 
 // A span is all of the time from the first driving through the last.
@@ -60,7 +61,7 @@ spec fn Rule.reached(self, world: World, stretches: [Stretch], piece: Piece) -> 
   if @measure is :span { return piece.least <= end - start }
   every period: Period {
     if period.start <= start and end <= period.end {
-      piece.least <= timeline.spent_in_stretches(world, stretches, :driving, period)
+      piece.least <= spent_in_stretches(world, stretches, :driving, period)
     }
   }
 }
@@ -175,7 +176,7 @@ fn Rule.pieces(self, stretches: [Stretch]) -> List<Piece> {
 
     invariant every world: World, period: Period {
       if lasted_as_shown(world, stretches) {
-        timeline.spent_in_stretches(world, stretches[..i], :driving, period) >= 0
+        spent_in_stretches(world, stretches[..i], :driving, period) >= 0
       }
     }
 

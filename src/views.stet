@@ -5,7 +5,7 @@ import zone { Zone }
 import ./placement { Length, Window }
 import ./readiness { Readiness }
 import ./shifts
-import ./timeline { Stretch }
+import ./stretches { Stretch }
 import ./totals { Amount, Day, Ledger }
 import ./truth { World }
 import ./verdicts { Piece, Rule, Verdict }
