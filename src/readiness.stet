@@ -3,7 +3,7 @@
 import ./drift { Drift }
 import ./history { History }
 import ./shifts
-import ./stretches { Stretch, spent_in_stretches }
+import ./stretches { Stretch, happened_as_shown, spent_in_stretches }
 import ./timeline { Timeline }
 import ./truth { Period, World }
 
@@ -74,8 +74,7 @@ spec fn ends_in_rest(world: World, log: History, ms: Int) -> Bool {
 
 // A period inside the last stretch holds no time from an earlier one.
 proof fn only_the_last_counts(world: World, stretches: [Stretch], period: Period) {
-  require every stretch in stretches { stretch.is_true(world) }
-  require every i in 1..stretches.size { stretches[i - 1].to == stretches[i].from }
+  require happened_as_shown(world, stretches)
   require if stretches.last() is some(last) { world.time_of(last.from) <= period.start }
   claim spent_in_stretches(world, stretches, :rest, period)
     == if stretches.last() is some(last) and last.status is :rest {

@@ -39,6 +39,21 @@ pub spec fn is_narrow(length: Length, from: Entry, to: Entry, drift: Int) -> Boo
     and (counted - length.shortest - 1) * 1_000_000 < counted * drift
 }
 
+spec fn are_consecutive(stretches: [Stretch]) -> Bool {
+  every i in 1..stretches.size { stretches[i - 1].to == stretches[i].from }
+}
+
+// Whether the stretches really began, ended and lasted as shown, one straight after another.
+pub spec fn happened_as_shown(world: World, stretches: [Stretch]) -> Bool {
+  (every stretch in stretches { stretch.is_true(world) }) and are_consecutive(stretches)
+}
+
+// The same of their lengths alone, however wrongly they're dated.
+pub spec fn lasted_as_shown(world: World, stretches: [Stretch]) -> Bool {
+  (every stretch in stretches { stretch.length.allows(stretch.lasted(world)) })
+    and are_consecutive(stretches)
+}
+
 // How much of the period these stretches spend in a duty.
 pub spec fn spent_in_stretches(
   world: World,

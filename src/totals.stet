@@ -2,7 +2,7 @@
 import ./drift { Drift }
 import ./entries { Duty, Entry }
 import ./history { History }
-import ./stretches { Stretch, spent_in_stretches }
+import ./stretches { Stretch, happened_as_shown, spent_in_stretches }
 import ./timeline { Timeline }
 import ./truth { Period, World }
 
@@ -49,12 +49,6 @@ pub fn Ledger.new(stretches: [Stretch]) -> Ledger {
     driving: running_totals(stretches, :driving),
     rest: running_totals(stretches, :rest),
   }
-}
-
-// Whether the stretches really happened as shown, one straight after another.
-spec fn happened_as_shown(world: World, stretches: [Stretch]) -> Bool {
-  (every stretch in stretches { stretch.is_true(world) })
-    and every i in 1..stretches.size { stretches[i - 1].to == stretches[i].from }
 }
 
 spec fn Amount.allows(self, amount: Int) -> Bool { @least <= amount <= @most }

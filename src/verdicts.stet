@@ -6,7 +6,7 @@ import ./entries { Entry }
 import ./history { History }
 import ./placement { Length }
 import ./shifts { Shift }
-import ./stretches { Stretch, spent_in_stretches }
+import ./stretches { Stretch, lasted_as_shown, spent_in_stretches }
 import ./timeline { Timeline }
 import ./truth { Period, World }
 
@@ -22,12 +22,6 @@ pub data Rule { name: Text, measure: Measure, limit: Duration, pause: Duration }
 pub data Piece { from: Entry, to: Entry, least: Int }
 
 pub type Verdict = over(List<Piece>) | within | within_so_far | unsure
-
-// Whether each stretch really lasted as shown, and ended as the next began.
-spec fn lasted_as_shown(world: World, stretches: [Stretch]) -> Bool {
-  (every stretch in stretches { stretch.length.allows(stretch.lasted(world)) })
-    and every i in 1..stretches.size { stretches[i - 1].to == stretches[i].from }
-}
 
 // Whether the driver may have rested for the whole period, since no recorded driving interrupts it.
 spec fn may_be_rest(world: World, stretches: [Stretch], period: Period) -> Bool {
