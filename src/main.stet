@@ -7,16 +7,16 @@ import time
 import unix
 import zone { Zone }
 import ./drift { Drift }
-import ./entries { Entry }
+import ./entries
 import ./logs
 import ./placement { Window }
 import ./readiness
 import ./recorder
 import ./requests { News }
 import ./timeline { Timeline }
-import ./trust
 import ./verdicts { Rule }
 import ./views
+import ./warnings
 
 // The computer's own date is never read, so a wrong one can't matter.
 claim never uses Clock.now
@@ -140,31 +140,6 @@ fn ShiftOptions.rules(self) -> List<Rule> {
   ]
 }
 
-fn warn_of(flaw: logs.Flaw) {
-  match flaw {
-    :damaged(startup) =>
-      Log.line("dutylog: {logs.file_name(startup)} has damaged or missing entries")
-    :missing(first, last) if first == last => Log.line("dutylog: startup {first} is missing")
-    :missing(first, last) => Log.line("dutylog: startups {first} to {last} are missing")
-  }
-}
-
-fn warn_of_distrust(readings: logs.Distrusted) {
-  (count, first, last) = (readings.count, readings.first.label(), readings.last.label())
-  if count == 1 {
-    Log.line("dutylog: 1 clock reading outside the trusted days is set aside: {first}")
-  } else {
-    Log.line(
-      "dutylog: {count} clock readings outside the trusted days are set aside: {first} to {last}"
-    )
-  }
-}
-
-fn warn_of_leap(first: Entry, second: Entry) {
-  (a, b, days) = (first.label(), second.label(), trust.max_days_apart)
-  Log.line("dutylog: clock readings {a} and {b} are over {days} days apart, so one may be wrong")
-}
-
 // Prints a view of the log, and warns of whatever is left out or in doubt. Returns the exit code.
 fn show(
   log: cli.File,
@@ -176,20 +151,11 @@ fn show(
   history = contents.history else fail error.other("there are no entries in {log}")
   placed = Timeline(history, options.drift)
 
-  for flaw in contents.flaws { warn_of(flaw) }
-  if contents.distrusted is some(readings) { warn_of_distrust(readings) }
-  for entry in placed.set_aside {
-    Log.line("dutylog: clock reading {entry.label()} is set aside, since another contradicts it")
-  }
-
-  for (first, second) in placed.leaps { warn_of_leap(first, second) }
+  doubts = warnings.about(contents, placed)
+  for warning in doubts { Log.line(warning) }
 
   io.with_stdout(add => add(view(contents, placed, home)))
-  is_sound = contents.flaws.is_empty()
-    and contents.distrusted is none
-    and placed.set_aside.is_empty()
-    and placed.leaps.is_empty()
-  if is_sound { 0 } else { exit_with_warnings }
+  if doubts.is_empty() { 0 } else { exit_with_warnings }
 }
 
 fn run(command: Command) -> u8 {
