@@ -6,10 +6,10 @@ import system
 import time
 import unix
 import zone { Zone }
+import ./calendar { DateRange }
 import ./drift { Drift }
 import ./entries
 import ./logs
-import ./placement { Window }
 import ./readiness
 import ./recorder
 import ./requests { News }
@@ -125,12 +125,9 @@ fn zone_named(name: Str) -> Zone {
     else fail cli.invalid("dutylog", "there's no time zone named {name}")
 }
 
-fn OfficeOptions.trusted_days(self, home: Zone) -> Window {
-  Window {
-    earliest: @trust_from.map(date => views.day_of(date, home).start),
-    latest: @trust_to.map(date => views.day_of(date, home).end - 1),
-  }
-}
+fn OfficeOptions.trusted_days(self) -> DateRange { DateRange { from: @trust_from, to: @trust_to } }
+
+fn ReportOptions.range(self) -> DateRange { DateRange { from: @from, to: @to } }
 
 fn ShiftOptions.rules(self) -> List<Rule> {
   [
@@ -147,7 +144,7 @@ fn show(
   view: fn(logs.Contents, Timeline, Zone) -> Text,
 ) -> u8 {
   home = zone_named(options.zone)
-  contents = logs.read(log.path(), options.trusted_days(home), options.lapse)
+  contents = logs.read(log.path(), options.trusted_days().window(home), options.lapse)
   history = contents.history else fail error.other("there are no entries in {log}")
   placed = Timeline(history, options.drift)
 
@@ -170,22 +167,18 @@ fn run(command: Command) -> u8 {
     }
     :timeline(log, options) =>
       return show(log, options, (_, placed, home) => views.timeline_table(placed.stretches, home))
-    :report(log, ReportOptions { from, to }, options) => return show(
+    :report(log, days, options) => return show(
       log,
       options,
-      (_, placed, home) => views.daily_table(placed.stretches, home, from, to),
+      (_, placed, home) => views.daily_table(placed.stretches, home, days.range()),
     )
-    :shifts(log, limits, ReportOptions { from, to }, options) => return show(
-      log,
-      options,
-      (contents, placed, home) => {
-        long_rest = limits.long_rest
-        listing = views.shift_table(placed.stretches, home, from, to, long_rest, limits.rules())
-        if not limits.ready { return listing }
-        state = readiness.judge(placed, contents.is_end_readable, long_rest)
-        listing + views.ready_line(state, home)
-      },
-    )
+    :shifts(log, limits, days, options) => return show(log, options, (contents, placed, home) => {
+      long_rest = limits.long_rest
+      listing = views.shift_table(placed.stretches, home, days.range(), long_rest, limits.rules())
+      if not limits.ready { return listing }
+      state = readiness.judge(placed, contents.is_end_readable, long_rest)
+      listing + views.ready_line(state, home)
+    })
   }
 
   0

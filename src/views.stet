@@ -1,12 +1,13 @@
 // What the safety office reads. A range is rounded outward to whole seconds, so it stays true.
-import time { Date }
+import time
 import unicode
 import zone { Zone }
+import ./calendar { DateRange }
 import ./placement { Length, Window }
 import ./readiness { Readiness }
 import ./shifts
 import ./stretches { Stretch }
-import ./totals { Amount, Day, Ledger }
+import ./totals { Amount, Ledger }
 import ./truth { World }
 import ./verdicts { Piece, Rule, Verdict }
 
@@ -94,32 +95,6 @@ pub fn timeline_table(stretches: [Stretch], home: Zone) -> Text {
   unicode.format_table(rows, [])
 }
 
-// Returns the calendar's first or last date for a time outside it.
-fn date_at(ms: Int, home: Zone) -> Date {
-  home.to_local(Moment.from_ms(ms.clamp(time.min_millis, time.max_millis))).date
-}
-
-// Lists the dates that were asked for. An end that wasn't is as far as the log's known times reach.
-fn dates_to_list(stretches: [Stretch], home: Zone, from: Date?, to: Date?) -> List<Date> {
-  var times = List<Int>()
-  for Stretch { start, end, .. } in stretches {
-    times.append([start.earliest, start.latest, end.earliest, end.latest].filter_map(ms => ms))
-  }
-
-  reach = [times.min(), times.max()].filter_map(ms => date_at(try ms, home))
-  dates = reach + [from, to].filter_map(date => date)
-  first = from else dates.min_by(date => date.day_number()) else return []
-  last = to else dates.max_by(date => date.day_number()) else return []
-  first.through(last)
-}
-
-// A day isn't 24 hours long when the clocks change.
-pub fn day_of(date: Date, home: Zone) -> Day {
-  start = home.start_of_day(date)
-  end = if date.plus_days(1) is some(next) { home.start_of_day(next) } else { start + 24h }
-  Day { start: start.ms(), end: end.ms() }
-}
-
 fn total_text(amount: Amount) -> Text { amount_text(amount.least, amount.most) }
 
 // Adds up the driving that has no earliest or no latest time.
@@ -155,21 +130,15 @@ fn undated_note(stretches: [Stretch]) -> Text {
   "Driving that no clock reading can date, and that may fall on other days: {length_text(total)}\n"
 }
 
-pub fn daily_table(stretches: [Stretch], home: Zone, from: Date?, to: Date?) -> Text {
+pub fn daily_table(stretches: [Stretch], home: Zone, range: DateRange) -> Text {
   var rows: List<List<Text>> = [["day", "driving", "rest", "unknown"]]
   ledger = Ledger(stretches)
-  for date in dates_to_list(stretches, home, from, to) {
-    day = day_of(date, home).totals(ledger)
+  for date in range.dates_to_list(stretches, home) {
+    day = calendar.day_of(date, home).totals(ledger)
     rows.push(["{date}", total_text(day.driving), total_text(day.rest), total_text(day.unknown)])
   }
 
   unicode.format_table(rows, []) + unknown_note + undated_note(stretches)
-}
-
-// Whether the window lies wholly before the first day, or wholly after the last.
-fn misses_days(window: Window, home: Zone, from: Date?, to: Date?) -> Bool {
-  (from is some(first) and window.latest is some(end) and end < day_of(first, home).start)
-    or (to is some(last) and window.earliest is some(start) and start >= day_of(last, home).end)
 }
 
 table verdict_text(verdict: Verdict) -> Str {
@@ -189,8 +158,7 @@ fn excess_line(rule: Rule, piece: Piece) -> Text {
 pub fn shift_table(
   stretches: [Stretch],
   home: Zone,
-  from: Date?,
-  to: Date?,
+  range: DateRange,
   long_rest: Duration,
   rules: [Rule],
 ) -> Text {
@@ -205,7 +173,7 @@ pub fn shift_table(
   for shift in shifts.split(stretches, long_rest) {
     (first, last) = (stretches[shift.start], stretches[shift.end - 1])
     reach = Window { earliest: first.start.earliest, latest: last.end.latest }
-    if misses_days(reach, home, from, to) { continue }
+    if range.misses(reach, home) { continue }
 
     (began, ended) = window_cells(reach, home)
     (driving, unknown) = shifts.totals(stretches[shift.start..shift.end])

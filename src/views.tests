@@ -1,14 +1,8 @@
+import time { Date }
 import ./drift { Drift }
 import ./entries { Entry }
 import ./history { history_of }
 import ./timeline { Timeline }
-
-test "a day is 23 or 25 hours long when the clocks change" {
-  berlin = zone.parse_posix("CET-1CEST,M3.5.0,M10.5.0/3") else panic("not a zone")
-  (text, length) = each(("2027-03-28", 23h), ("2027-03-29", 24h), ("2027-10-31", 25h))
-  day = day_of(Date.parse(text) else panic("not a date"), berlin)
-  expect day.end - day.start == length.ms()
-}
 
 test "amounts are rounded outward" {
   expect amount_text(59_999, 60_001) == "0:00:59 to 0:01:01"
@@ -26,9 +20,12 @@ test "any entries at all can be shown" (
   placed = Timeline(history_of([first] + others), drift)
   stretches = placed.stretches
   expect timeline_table(stretches, Zone.new_utc()).lines().size > stretches.size
-  expect not daily_table(stretches, Zone.new_utc(), day, day).lines()[1][10..].has('-')
-  expect shift_table(stretches, Zone.new_utc(), day, none, rule.pause, [rule])
-    .contains(unknown_note)
+  expect not daily_table(stretches, Zone.new_utc(), DateRange { from: day, to: day })
+    .lines()[1][10..]
+    .has('-')
+  expect shift_table(stretches, Zone.new_utc(), DateRange { from: day, to: none }, rule.pause, [
+    rule,
+  ]).contains(unknown_note)
   expect ready_line(readiness.judge(placed, true, rule.pause), Zone.new_utc()).lines().size == 1
 }
 
