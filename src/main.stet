@@ -12,6 +12,7 @@ import ./entries
 import ./logs
 import ./readiness
 import ./recorder
+import ./reports { DailyReport, ShiftReport }
 import ./requests { News }
 import ./timeline { Timeline }
 import ./verdicts { Rule }
@@ -137,12 +138,27 @@ fn ShiftOptions.rules(self) -> List<Rule> {
   ]
 }
 
+fn shifts_text(
+  placed: Timeline,
+  is_end_readable: Bool,
+  range: DateRange,
+  home: Zone,
+  options: ShiftOptions,
+) -> Text {
+  report = ShiftReport(placed.stretches, range, home, options.long_rest, options.rules())
+  var text = views.shift_table(report, home)
+  if options.ready {
+    text.add(views.ready_line(readiness.judge(placed, is_end_readable, options.long_rest), home))
+  }
+
+  text
+}
+
+// What the office has asked to see.
+type View = timeline | report(DateRange) | shifts(DateRange, ShiftOptions)
+
 // Prints a view of the log, and warns of whatever is left out or in doubt. Returns the exit code.
-fn show(
-  log: cli.File,
-  options: OfficeOptions,
-  view: fn(logs.Contents, Timeline, Zone) -> Text,
-) -> u8 {
+fn show(log: cli.File, options: OfficeOptions, view: View) -> u8 {
   home = zone_named(options.zone)
   contents = logs.read(log.path(), options.trusted_days().window(home), options.lapse)
   history = contents.history else fail error.other("there are no entries in {log}")
@@ -151,7 +167,13 @@ fn show(
   doubts = warnings.about(contents, placed)
   for warning in doubts { Log.line(warning) }
 
-  io.with_stdout(add => add(view(contents, placed, home)))
+  text = match view {
+    :timeline => views.timeline_table(placed.stretches, home)
+    :report(range) => views.daily_table(DailyReport(placed.stretches, range, home))
+    :shifts(range, limits) => shifts_text(placed, contents.is_end_readable, range, home, limits)
+  }
+
+  io.with_stdout(add => add(text))
   if doubts.is_empty() { 0 } else { exit_with_warnings }
 }
 
@@ -165,20 +187,9 @@ fn run(command: Command) -> u8 {
         else fail cli.invalid("dutylog", requests.Refusal.out_of_range.message)
       tell(log, :clock(reading))
     }
-    :timeline(log, options) =>
-      return show(log, options, (_, placed, home) => views.timeline_table(placed.stretches, home))
-    :report(log, days, options) => return show(
-      log,
-      options,
-      (_, placed, home) => views.daily_table(placed.stretches, home, days.range()),
-    )
-    :shifts(log, limits, days, options) => return show(log, options, (contents, placed, home) => {
-      long_rest = limits.long_rest
-      listing = views.shift_table(placed.stretches, home, days.range(), long_rest, limits.rules())
-      if not limits.ready { return listing }
-      state = readiness.judge(placed, contents.is_end_readable, long_rest)
-      listing + views.ready_line(state, home)
-    })
+    :timeline(log, options) => return show(log, options, :timeline)
+    :report(log, days, options) => return show(log, options, :report(days.range()))
+    :shifts(log, limits, days, options) => return show(log, options, :shifts(days.range(), limits))
   }
 
   0

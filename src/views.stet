@@ -2,13 +2,11 @@
 import time
 import unicode
 import zone { Zone }
-import ./calendar { DateRange }
 import ./placement { Length, Window }
 import ./readiness { Readiness }
-import ./shifts
+import ./reports { DailyReport, JudgedShift, ShiftReport }
 import ./stretches { Stretch }
-import ./totals { Amount, Ledger }
-import ./truth { World }
+import ./totals { Amount }
 import ./verdicts { Piece, Rule, Verdict }
 
 const unknown_note = "\nUnknown time isn't rest, and may hold more driving.\n"
@@ -97,48 +95,20 @@ pub fn timeline_table(stretches: [Stretch], home: Zone) -> Text {
 
 fn total_text(amount: Amount) -> Text { amount_text(amount.least, amount.most) }
 
-// Adds up the driving that has no earliest or no latest time.
-fn undated_driving(stretches: [Stretch]) -> Length {
-  claim every world: World {
-    if every stretch in stretches { stretch.is_true(world) } {
-      result.allows(stretches.sum(stretch => {
-        is_dated = stretch.start.earliest is not none and stretch.end.latest is not none
-        if stretch.status is not :driving or is_dated {
-          0
-        } else {
-          world.time_of(stretch.to) - world.time_of(stretch.from)
-        }
-      }))
-    }
-  }
-
-  var total = placement.no_time
-  for stretch in stretches {
-    if stretch.status is :driving
-        and (stretch.start.earliest is none or stretch.end.latest is none) {
-      total = total.followed_by(stretch.length)
-    }
-  }
-
-  total
-}
-
 // Tells of the driving that no listed day is sure to account for, so that it can't go unnoticed.
-fn undated_note(stretches: [Stretch]) -> Text {
-  total = undated_driving(stretches)
+fn undated_note(total: Length) -> Text {
   if total.longest == 0 { return "" }
   "Driving that no clock reading can date, and that may fall on other days: {length_text(total)}\n"
 }
 
-pub fn daily_table(stretches: [Stretch], home: Zone, range: DateRange) -> Text {
+pub fn daily_table(report: DailyReport) -> Text {
   var rows: List<List<Text>> = [["day", "driving", "rest", "unknown"]]
-  ledger = Ledger(stretches)
-  for date in range.dates_to_list(stretches, home) {
-    day = calendar.day_of(date, home).totals(ledger)
+  for date in report.dates() {
+    day = report.totals_on(date)
     rows.push(["{date}", total_text(day.driving), total_text(day.rest), total_text(day.unknown)])
   }
 
-  unicode.format_table(rows, []) + unknown_note + undated_note(stretches)
+  unicode.format_table(rows, []) + unknown_note + undated_note(report.undated_driving)
 }
 
 table verdict_text(verdict: Verdict) -> Str {
@@ -153,15 +123,33 @@ fn excess_line(rule: Rule, piece: Piece) -> Text {
   "Over on {rule.name} from {piece.from.label()} to {piece.to.label()}: {amount}\n"
 }
 
-// Lists the shifts that may reach the days asked for, in their recorded order, with a column for
-// each rule. Then it says where they were over.
-pub fn shift_table(
-  stretches: [Stretch],
-  home: Zone,
-  range: DateRange,
-  long_rest: Duration,
-  rules: [Rule],
-) -> Text {
+fn excess_lines(report: ShiftReport) -> Text {
+  var lines = ""
+  for shift in report.shifts {
+    for i, verdict in shift.verdicts {
+      :over(pieces) = verdict else continue
+      for piece in pieces { lines.add(excess_line(report.rules[i], piece)) }
+    }
+  }
+
+  lines
+}
+
+fn shift_row(shift: JudgedShift, home: Zone) -> List<Text> {
+  (began, ended) = window_cells(shift.reach, home)
+  var row: List<Text> = [
+    shift.from.label(),
+    began,
+    ended,
+    length_text(shift.driving),
+    length_text(shift.unknown),
+  ]
+  for verdict in shift.verdicts { row.push(verdict_text(verdict)) }
+  row
+}
+
+// Lists the shifts, with a column for each rule. Then it says where they were over.
+pub fn shift_table(report: ShiftReport, home: Zone) -> Text {
   heading: List<Text> = [
     "entry",
     "began at the earliest",
@@ -169,33 +157,9 @@ pub fn shift_table(
     "driving",
     "unknown",
   ]
-  var rows: List<List<Text>> = [heading + rules.map(rule => rule.name)], excesses = ""
-  for shift in shifts.split(stretches, long_rest) {
-    (first, last) = (stretches[shift.start], stretches[shift.end - 1])
-    reach = Window { earliest: first.start.earliest, latest: last.end.latest }
-    if range.misses(reach, home) { continue }
-
-    (began, ended) = window_cells(reach, home)
-    (driving, unknown) = shifts.totals(stretches[shift.start..shift.end])
-    var row: List<Text> = [
-      first.from.label(),
-      began,
-      ended,
-      length_text(driving),
-      length_text(unknown),
-    ]
-    for rule in rules {
-      verdict = rule.judge(stretches, shift)
-      row.push(verdict_text(verdict))
-      if verdict is :over(pieces) {
-        for piece in pieces { excesses.add(excess_line(rule, piece)) }
-      }
-    }
-
-    rows.push(row)
-  }
-
-  unicode.format_table(rows, []) + unknown_note + excesses
+  var rows: List<List<Text>> = [heading + report.rules.map(rule => rule.name)]
+  for shift in report.shifts { rows.push(shift_row(shift, home)) }
+  unicode.format_table(rows, []) + unknown_note + excess_lines(report)
 }
 
 // Rounds so that the driver never seems readier than they are.

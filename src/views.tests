@@ -1,4 +1,5 @@
 import time { Date }
+import ./calendar { DateRange }
 import ./drift { Drift }
 import ./entries { Entry }
 import ./history { history_of }
@@ -18,15 +19,15 @@ test "any entries at all can be shown" (
   rule: Rule,
 ) {
   placed = Timeline(history_of([first] + others), drift)
-  stretches = placed.stretches
-  expect timeline_table(stretches, Zone.new_utc()).lines().size > stretches.size
-  expect not daily_table(stretches, Zone.new_utc(), DateRange { from: day, to: day })
-    .lines()[1][10..]
-    .has('-')
-  expect shift_table(stretches, Zone.new_utc(), DateRange { from: day, to: none }, rule.pause, [
-    rule,
-  ]).contains(unknown_note)
-  expect ready_line(readiness.judge(placed, true, rule.pause), Zone.new_utc()).lines().size == 1
+  (stretches, utc) = (placed.stretches, Zone.new_utc())
+  expect timeline_table(stretches, utc).lines().size > stretches.size
+
+  daily = DailyReport(stretches, DateRange { from: day, to: day }, utc)
+  expect not daily_table(daily).lines()[1][10..].has('-')
+
+  judged = ShiftReport(stretches, DateRange { from: day, to: none }, utc, rule.pause, [rule])
+  expect shift_table(judged, utc).contains(unknown_note)
+  expect ready_line(readiness.judge(placed, true, rule.pause), utc).lines().size == 1
 }
 
 test "a time after the year 9999 isn't shown as an earlier one" {
