@@ -53,6 +53,13 @@ pub fn Ledger.new(stretches: [Stretch]) -> Ledger {
   }
 }
 
+fn Ledger.running(self, duty: Duty) -> [Int] {
+  match duty {
+    :driving => @driving
+    :rest => @rest
+  }
+}
+
 spec fn Amount.allows(self, amount: Int) -> Bool { @least <= amount <= @most }
 
 spec fn Day.overlap(self, start: Int, end: Int) -> Int {
@@ -87,6 +94,10 @@ fn Day.add_shares(self, stretches: [Stretch], duty: Duty) -> Amount {
     }
   }
 
+  claim if stretches.all(stretch => not stretch.status.counts_as(duty)) {
+    result.least == 0 and result.most == 0
+  }
+
   status = history.status_of(duty)
   var total = Amount { least: 0, most: 0 }
   for stretch in stretches {
@@ -98,51 +109,78 @@ fn Day.add_shares(self, stretches: [Stretch], duty: Duty) -> Amount {
   total
 }
 
-// Earliest times never go back from one stretch to the next, and nor do latest ones. So those that
-// may reach the day lie together, and so do the vague ones among them, which could also lie wholly
-// before it or wholly after it. Only the others are visited. Each would touch the day if all came
-// at their earliest, or at their latest, so the visits grow with the days plus the stretches.
-fn Day.spent(self, stretches: [Stretch], running: [Int], duty: Duty) -> Amount {
-  proved require are_running_totals(running, stretches, duty)
+fn surely_ends_by(stretch: Stretch, ms: Int) -> Bool {
+  stretch.end.latest is some(latest) and latest <= ms
+}
+
+fn may_end_by(stretch: Stretch, ms: Int) -> Bool { (stretch.end.earliest else return true) <= ms }
+
+fn surely_begins_before(stretch: Stretch, ms: Int) -> Bool {
+  stretch.start.latest is some(latest) and latest < ms
+}
+
+fn may_begin_before(stretch: Stretch, ms: Int) -> Bool {
+  (stretch.start.earliest else return true) < ms
+}
+
+// The positions of some stretches that lie together, from `first` up to but not including `past`.
+data Positions { first: Int, past: Int }
+
+// Finds the stretches that may reach the day. Earliest times never go back from one stretch to the
+// next, and nor do latest ones, so these lie together, and so do the vague ones among them.
+fn Day.find_near(self, stretches: [Stretch]) -> Positions {
+  first = stretches.partition_point(stretch => surely_ends_by(stretch, @start))
+  count = stretches[first..].partition_point(stretch => may_begin_before(stretch, @end))
+  Positions { first, past: first + count }
+}
+
+// Finds those of the near stretches that could lie wholly before the day, and wholly after it too.
+fn Day.find_vague(self, stretches: [Stretch], near: Positions) -> Positions {
+  candidates = stretches[near.first..near.past]
+  first = near.first + candidates.partition_point(stretch => surely_begins_before(stretch, @end))
+  count = stretches[first..near.past].partition_point(stretch => may_end_by(stretch, @start))
+  Positions { first, past: first + count }
+}
+
+// Returns the least and the most of the day that was spent in the duty. A vague stretch adds
+// nothing to the least, and its longest length to the most, so only the others are visited. Each of
+// those would touch the day if all came at their earliest, or at their latest, so a report's visits
+// grow with its days plus its stretches.
+fn Day.bounds_on(self, duty: Duty, ledger: Ledger) -> Amount {
   claim every world: World {
-    if happened_as_shown(world, stretches) {
-      result.allows(spent_in_stretches(world, stretches, duty, @period()))
+    if happened_as_shown(world, ledger.stretches) {
+      result.allows(spent_in_stretches(world, ledger.stretches, duty, @period()))
     }
   }
 
-  claim if stretches.all(stretch => not stretch.status.counts_as(duty)) {
+  claim if ledger.stretches.all(stretch => not stretch.status.counts_as(duty)) {
     result.least == 0 and result.most == 0
   }
 
-  first = stretches.partition_point(stretch => stretch.end.latest is some(ms) and ms <= @start)
-  end = first + stretches[first..].partition_point(
-    stretch => not (stretch.start.earliest is some(ms) and ms >= @end)
-  )
-  first_vague = first + stretches[first..end].partition_point(
-    stretch => stretch.start.latest is some(ms) and ms < @end
-  )
-  end_vague = first_vague + stretches[first_vague..end].partition_point(
-    stretch => not (stretch.end.earliest is some(ms) and ms > @start)
-  )
+  stretches = ledger.stretches
+  running = ledger.running(duty)
+  near = @find_near(stretches)
+  vague = @find_vague(stretches, near)
 
-  before = @add_shares(stretches[first..first_vague], duty)
-  after = @add_shares(stretches[end_vague..end], duty)
-  vague = running[end_vague] - running[first_vague]
+  before = @add_shares(stretches[near.first..vague.first], duty)
+  after = @add_shares(stretches[vague.past..near.past], duty)
+  vague_most = running[vague.past] - running[vague.first]
+  bounds = Amount { least: before.least + after.least, most: before.most + vague_most + after.most }
 
   prove every world: World {
     if happened_as_shown(world, stretches) {
-      before.least + after.least
-        <= spent_in_stretches(world, stretches, duty, @period())
-        <= before.most + vague + after.most
+      bounds.allows(spent_in_stretches(world, stretches, duty, @period()))
     }
   } by {
-    earlier_ones_miss(world, stretches, duty, @period(), first)
-    later_ones_miss(world, stretches, duty, @period(), end)
-    totals_cover(world, running, stretches, duty, @period(), first_vague, end_vague)
-    prove before.allows(spent_in_stretches(world, stretches[first..first_vague], duty, @period()))
+    earlier_ones_miss(world, stretches, duty, @period(), near.first)
+    later_ones_miss(world, stretches, duty, @period(), near.past)
+    totals_cover(world, running, stretches, duty, @period(), vague.first, vague.past)
+    prove before.allows(
+      spent_in_stretches(world, stretches[near.first..vague.first], duty, @period())
+    )
   }
 
-  Amount { least: before.least + after.least, most: before.most + vague + after.most }
+  bounds
 }
 
 // All of the day that isn't recorded driving or rest is unknown, even before or after the log.
@@ -164,8 +202,8 @@ pub fn Day.totals(self, ledger: Ledger) -> Totals {
     result.rest.least == 0 and result.rest.most <= 0
   }
 
-  driving = @spent(ledger.stretches, ledger.driving, :driving)
-  rest = @spent(ledger.stretches, ledger.rest, :rest)
+  driving = @bounds_on(:driving, ledger)
+  rest = @bounds_on(:rest, ledger)
   Totals {
     driving: Amount { ..driving, most: min(driving.most, @length() - rest.least) },
     rest: Amount { ..rest, most: min(rest.most, @length() - driving.least) },

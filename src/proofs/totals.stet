@@ -7,13 +7,13 @@ proof fn earlier_ones_miss(
   stretches: [Stretch],
   duty: Duty,
   period: Period,
-  end: Int,
+  past: Int,
 ) {
-  require happened_as_shown(world, stretches) and 0 <= end <= stretches.size
-  require end == 0 or world.time_of(stretches[end - 1].to) <= period.start
-  claim spent_in_stretches(world, stretches[..end], duty, period) == 0
+  require happened_as_shown(world, stretches) and 0 <= past <= stretches.size
+  require past == 0 or world.time_of(stretches[past - 1].to) <= period.start
+  claim spent_in_stretches(world, stretches[..past], duty, period) == 0
 
-  if end > 0 { earlier_ones_miss(world, stretches, duty, period, end - 1) }
+  if past > 0 { earlier_ones_miss(world, stretches, duty, period, past - 1) }
 }
 
 // If a stretch began after the period, so did all those after it.
@@ -39,16 +39,16 @@ proof fn totals_cover(
   duty: Duty,
   period: Period,
   first: Int,
-  end: Int,
+  past: Int,
 ) {
   require happened_as_shown(world, stretches) and are_running_totals(running, stretches, duty)
-  require 0 <= first <= end <= stretches.size
+  require 0 <= first <= past <= stretches.size
   claim 0
-    <= spent_in_stretches(world, stretches[first..end], duty, period)
-    <= running[end] - running[first]
+    <= spent_in_stretches(world, stretches[first..past], duty, period)
+    <= running[past] - running[first]
 
-  if first < end {
-    totals_cover(world, running, stretches, duty, period, first, end - 1)
+  if first < past {
+    totals_cover(world, running, stretches, duty, period, first, past - 1)
   }
 }
 
