@@ -67,9 +67,14 @@ pub data JudgedShift {
   verdicts: List<Verdict>,  // one for each of the report's rules
 }
 
-pub data ShiftReport { rules: List<Rule>, shifts: List<JudgedShift> }
+// A shift is only judged when it's asked for, so that the verdicts needn't all be kept at once.
+pub type ShiftReport {
+  pub readonly rules: List<Rule>,
+  pub readonly shifts: List<Shift>,
+  stretches: [Stretch],
+}
 
-// Judges the shifts that may reach the days asked for, in their recorded order.
+// Chooses the shifts that may reach the days asked for, in their recorded order.
 pub fn ShiftReport.new(
   stretches: [Stretch],
   range: DateRange,
@@ -77,10 +82,9 @@ pub fn ShiftReport.new(
   long_rest: Duration,
   take rules: List<Rule>,
 ) -> ShiftReport {
-  judged = shifts.split(stretches, long_rest)
+  chosen = shifts.split(stretches, long_rest)
     .filter(shift => not range.misses(reach_of(shift, stretches), home))
-    .map(shift => JudgedShift(shift, stretches, rules))
-  ShiftReport { rules, shifts: judged }
+  ShiftReport { rules, shifts: chosen, stretches }
 }
 
 // Returns the time from the shift's earliest start to its latest end.
@@ -91,13 +95,13 @@ fn reach_of(shift: Shift, stretches: [Stretch]) -> Window {
   }
 }
 
-fn JudgedShift.new(shift: Shift, stretches: [Stretch], rules: [Rule]) -> JudgedShift {
-  (driving, unknown) = shifts.totals(stretches[shift.start..shift.end])
+pub fn ShiftReport.judged(self, shift: Shift) -> JudgedShift {
+  (driving, unknown) = shifts.totals(@stretches[shift.start..shift.end])
   JudgedShift {
-    from: stretches[shift.start].from,
-    reach: reach_of(shift, stretches),
+    from: @stretches[shift.start].from,
+    reach: reach_of(shift, @stretches),
     driving,
     unknown,
-    verdicts: rules.map(rule => rule.judge(stretches, shift)),
+    verdicts: @rules.map(rule => rule.judge(@stretches, shift)),
   }
 }

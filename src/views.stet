@@ -123,13 +123,11 @@ fn excess_line(rule: Rule, piece: Piece) -> Text {
   "Over on {rule.name} from {piece.from.label()} to {piece.to.label()}: {amount}\n"
 }
 
-fn excess_lines(report: ShiftReport) -> Text {
+fn excess_lines(shift: JudgedShift, rules: [Rule]) -> Text {
   var lines = ""
-  for shift in report.shifts {
-    for i, verdict in shift.verdicts {
-      :over(pieces) = verdict else continue
-      for piece in pieces { lines.add(excess_line(report.rules[i], piece)) }
-    }
+  for i, verdict in shift.verdicts {
+    :over(pieces) = verdict else continue
+    for piece in pieces { lines.add(excess_line(rules[i], piece)) }
   }
 
   lines
@@ -157,9 +155,14 @@ pub fn shift_table(report: ShiftReport, home: Zone) -> Text {
     "driving",
     "unknown",
   ]
-  var rows: List<List<Text>> = [heading + report.rules.map(rule => rule.name)]
-  for shift in report.shifts { rows.push(shift_row(shift, home)) }
-  unicode.format_table(rows, []) + unknown_note + excess_lines(report)
+  var rows: List<List<Text>> = [heading + report.rules.map(rule => rule.name)], excesses = ""
+  for shift in report.shifts {
+    judged = report.judged(shift)
+    rows.push(shift_row(judged, home))
+    excesses.add(excess_lines(judged, report.rules))
+  }
+
+  unicode.format_table(rows, []) + unknown_note + excesses
 }
 
 // Rounds so that the driver never seems readier than they are.
