@@ -1,63 +1,104 @@
 # dutylog
 
-A driver's duty recorder for Linux, which survives power cuts and a wrong clock. It saves each change between driving and rest with a startup number and the time since boot. Trusted clock readings are saved the same way, whenever they arrive. The true times are worked out afterward, as an earliest and a latest.
+dutylog records when a truck's driver drives and rests, and gives the safety office each day's totals. It's for a Linux computer that often loses power, and that may wake up believing it is years ago. So it ignores that computer's date, and works out the true times afterward from a trusted clock, such as a GPS receiver. Where it can't be exact, it shows a range. Time that it didn't record is shown as unknown, and never as rest.
 
-Build it with `stet release -o out/dutylog`, and put out/ on the PATH.
+## Try it
 
-## On the truck
+Build the program in the project's top folder, and put it on the PATH:
+
+    stet release -o out/dutylog
+    export PATH="$PWD/out:$PATH"
+
+These commands record five seconds of driving in a new folder, `log`. Then `kill -9` stands in for a power cut, and the recorder is only told the true time once it's running again:
 
     dutylog record log &
     sleep 1
     dutylog drive log
     sleep 5
     dutylog rest log
+    kill -9 $!
+    sleep 1
+    dutylog record log &
+    sleep 1
     dutylog clock log 2027-03-01T19:00:00Z --accuracy 2s
     kill $!
+    dutylog report log
 
-`record` keeps its log in the folder that it's given. **Nothing else belongs in that folder,** since a file with a name like `20270301.log` is taken for a startup. If a relative path is refused, such as one that's very long or begins with `@`, give it as an absolute one.
+The last command prints the daily report. Your seconds will be higher if you type the commands one at a time:
 
-Have the init system start the recorder at boot, and again if it exits. It saves a heartbeat after ten quiet seconds, and on SIGPWR as soon as no command is waiting. SIGTERM stops it cleanly.
+    day         driving             rest     unknown
+    2027-03-01  0:00:05 to 0:00:06  0:00:00  23:59:54 to 23:59:55
 
-`drive`, `rest` and `clock` are for the dashboard and the GPS receiver to call. They reach the recorder by a socket in that folder, and print a line such as `saved 1.2` (startup 1, entry 2) once the entry is on the disk. If one fails, call it again, with a fresh time for `clock`: the old duty may stand until you do. **Give the duty again after each start, each sleep and any failed command,** even a `clock`, since the time may be unknown until you do. Repeating it every minute lets the office use `--lapse`, but let one `drive` or `rest` end before you start the next, or they may be saved in either order.
+    Unknown time isn't rest, and may hold more driving.
 
-## In the office
+A real power cut leaves more doubt, since the computer can't tell how long it was off. samples/night is the log of a night with two of them. The driving between them may lie on either side of midnight, so each day's range is an hour wide. The option `--drift 0` takes the truck's clock to run at just the right speed, which keeps the numbers round:
 
-`dutylog report log` adds up each day, from the folder or a copy of it. This night had two power cuts with no clock reading between them, so some of its driving may lie on either side of midnight:
-
+    $ dutylog report samples/night --drift 0
     day         driving             rest     unknown
     2027-03-01  3:28:59 to 4:29:00  1:00:00  18:31:00 to 19:31:01
     2027-03-02  0:00:00 to 1:00:01  1:59:00  21:00:59 to 22:01:00
 
     Unknown time isn't rest, and may hold more driving.
 
-`dutylog timeline log` lists the stretches in their recorded order. Each ends as the next begins:
+## How it works
 
+A *startup* is one run of the recorder, until it's stopped or loses power. Startups are numbered from 1, and each has its own file in the log's folder.
+
+An *entry* is one line of such a file, and `1.2` names the second entry of the first startup. In place of a date, an entry has its *elapsed time*, which is the time since the computer booted. Besides its own starts, stops and sleeps, the recorder saves three kinds of entry:
+- A *duty* says that the driver is driving, or is resting.
+- A *clock reading* gives the true time, and how accurate that is.
+- A *heartbeat* only shows that the recorder is still on.
+
+A *stretch* is the time from one entry to a later one that's all driving, all rest, or all unknown for one reason. The office's commands count forward and backward from the readings, to find the earliest and the latest that each stretch could have begun and ended. They allow for *drift*, which is the elapsed time running a little fast or slow.
+
+When the readings can't all be true, *the vote* decides which to believe. Of two that contradict each other, the one that disagrees with more of the others is *set aside*, and in a tie both are. Only the readings that win within their own startup get a vote on the whole log. A reading that's set aside stays in the log but isn't used.
+
+## On the truck
+
+`dutylog record` keeps its log in the folder that it's given. **Nothing else belongs in that folder,** since a file with a name like `20270301.log` is taken for a startup. If a relative path is refused, such as one that's very long or begins with `@`, give it as an absolute one.
+
+Have the init system start the recorder at boot, and again if it exits. It saves a heartbeat after ten quiet seconds, and on SIGPWR as soon as no command is waiting. SIGTERM stops it cleanly.
+
+`drive`, `rest` and `clock` are for the dashboard and the GPS receiver to call. They reach the recorder by a socket in the log's folder, and print a line such as `saved 1.2` once the entry is on the disk. If one fails, call it again, with a fresh time for `clock`: the old duty may stand until you do. **Give the duty again after each start, each sleep and any failed command,** even a `clock`, since the time may be unknown until you do. Repeating it every minute lets the office use `--lapse`, which is described below. Let one `drive` or `rest` end before you start the next, or they may be saved in either order.
+
+## In the office
+
+The office's three commands read the log's folder, or a copy of it. `report` adds up each day, as shown above, and a note below its table gives the total of any driving that no reading can date. `shifts` has its own section below. `timeline` lists the stretches:
+
+    $ dutylog timeline samples/night --drift 0
     entry  began at the earliest    at the latest            status                    lasted
+    1.1    2027-03-01 17:59:59 UTC  2027-03-01 18:00:01 UTC  unknown (no duty given)   0:01:00
+    1.2    2027-03-01 18:00:59 UTC  2027-03-01 18:01:01 UTC  driving                   2:59:00
     1.4    2027-03-01 20:59:59 UTC  2027-03-01 21:00:01 UTC  rest                      1:00:00
     1.5    2027-03-01 21:59:59 UTC  2027-03-01 22:00:01 UTC  unknown (recorder off)    0:00:00 to 1:29:02
     2.1    2027-03-01 21:59:59 UTC  2027-03-01 23:29:01 UTC  unknown (no duty given)   0:01:00
     2.2    2027-03-01 22:00:59 UTC  2027-03-01 23:30:01 UTC  driving                   1:30:00
+    2.3    2027-03-01 23:30:59 UTC  2027-03-02 01:00:01 UTC  unknown (recorder off)    0:00:00 to 1:29:02
+    3.1    2027-03-02 00:59:59 UTC  2027-03-02 01:00:01 UTC  unknown (no duty given)   0:01:00
+    3.2    2027-03-02 01:00:59 UTC  2027-03-02 01:01:01 UTC  rest                      1:59:00
+    3.3    2027-03-02 02:59:59 UTC  2027-03-02 03:00:01 UTC  unknown (end of the log)
 
 | Option | Meaning |
 |-|-|
-| `--zone America/Chicago` | The time zone, which is otherwise UTC. |
-| `--from 2027-03-01`, `--to 2027-03-31` | The days that `report` or `shifts` lists. |
-| `--trust-from 2027-01-01`, `--trust-to 2027-12-31` | The first and last day on which a clock reading is believable, in that zone. Either may be given alone. A reading that lies wholly outside them is set aside, before the others vote. |
-| `--lapse 5m` | How long a duty counts unless it's repeated. Without it, nothing lapses. |
-| `--drift 500` | How far the truck's elapsed time may be off, in parts per million. It's 100 by default, and 0 in the tables above. Raise it if a time daemon corrects the clock by changing its speed. |
+| `--zone America/Chicago` | Times are shown in this zone, and each day begins at its midnight. The default is UTC. |
+| `--from 2027-03-01`, `--to 2027-03-31` | `report` and `shifts` list only these days. |
+| `--trust-from 2027-01-01`, `--trust-to 2027-12-31` | These are the first and last of the *trusted days*, on which a reading is believable. Either may be given alone. A reading that lies wholly outside them is set aside before the vote. |
+| `--lapse 5m` | A duty only counts for this long unless it's repeated. By default, nothing lapses. |
+| `--drift 500` | Elapsed time may be off by this many parts per million. The default is 100. Raise it if a time daemon corrects the clock by changing its speed. |
 
 Use `--lapse` if your dashboards repeat the duty, and make it a few times as long as they wait between repeats. Otherwise a dashboard that dies during a rest leaves the next shift shown as rest. With it, the time is `unknown (duty not repeated)` until the duty is given again, and there's no warning. **Up to that long after a dashboard dies is still credited.** Don't use it with dashboards that only report changes, since most of their driving and rest would become unknown.
 
-The exit code is 0 for success, 1 for a failure and 2 for a wrong command line. It's 3 if the table was printed with warnings: of damaged entries, of clock readings that lie outside the trusted days or contradict each other, or of two neighboring readings in use that are over 366 days apart.
+The exit code is 0 for success, 1 for a failure and 2 for a wrong command line. It's 3 if the table was printed with warnings: of damaged or missing entries, of readings that are set aside, or of two neighboring readings in use that are over 366 days apart.
 
-That last warning usually means that the receiver was years out, so that some driving is listed under the wrong days. Run the command again with `--trust-from` or `--trust-to`. **A wrong reading that passes these checks and the vote is still believed,** as when the receiver is only months out for the first boot, or years out for the whole log and no trusted days are given. Only the readings that win within their own startup get a vote on the whole log, but **a receiver that's wrong for most of a startup can still win.**
+That last warning usually means that the receiver was years out, so that some driving is listed under the wrong days. Run the command again with `--trust-from` or `--trust-to`. **A wrong reading that passes these checks and the vote is still believed,** as when the receiver is only months out for the first boot, or years out for the whole log and no trusted days are given. **A receiver that's wrong for most of a startup can win the vote.**
 
 Half a year of log is about 115 MB, and takes half a second and as much memory for `report` or `shifts`. A report's time grows with its days plus its stretches, and one that runs to the year 9999 takes a few seconds.
 
 ## Shifts and the driving limits
 
-`dutylog shifts log` judges the time between long rests, whichever days it falls on. It has all of `report`'s options, warnings and exit codes, and no verdict changes the exit code. With `--drift 0`:
+`shifts` judges the time between long rests, whichever days it falls on. It has all of `report`'s options, warnings and exit codes, and no verdict changes the exit code.
 
+    $ dutylog shifts samples/three_days --drift 0
     entry  began at the earliest    ended at the latest      driving   unknown  hours          break          span
     1.1    2027-03-01 08:00:00 UTC  2027-03-01 08:00:00 UTC  0:00:00   0:00:00  unsure         unsure         unsure
     1.4    2027-03-01 18:00:00 UTC  2027-03-02 06:30:00 UTC  12:00:00  0:00:00  over           within         within
@@ -86,7 +127,7 @@ Drift is allowed for, so a rest that the truck counted as just ten hours may not
 
 ## When the driver may set off again
 
-`dutylog shifts log --ready` adds one line, last of all, in one of these forms:
+With `--ready`, `shifts` adds one line, last of all, in one of these forms:
 
     Ready: rested 10:30:00.
     Not ready: rested 6:00:00, with 4:00:00 to go, until 2027-03-02 02:00:00 UTC.
