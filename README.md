@@ -145,47 +145,52 @@ The last form comes ahead of all the others. It's for a newest file that has no 
 
 ## What's proved
 
-On the truck:
+The compiler proves these of the recorder, for every input:
 - The program can only add to a file, and never rewrites or removes one. It never reads the computer's date.
-- The recorder only counts a request as saved once its entry has been written and synced, and its answer names that entry. Getting the request to the recorder and the answer back, and that the written line reads back as the same entry, are only tested.
-- The recorder saves that it was off whenever it checks and finds half a second of sleep, or over 20 seconds since its last check. No other entry covers time after the last check. That it only counts the checks that it really made is only tested.
-- A clock reading is rounded outward to milliseconds. If it was true when it was sent, it's still true as saved, even if it had to wait. Deciding whether it waited through a sleep is only tested.
+- The recorder only counts a request as saved once its entry has been written and synced, and its answer names that entry.
+- The recorder saves that it was off whenever it checks and finds half a second of sleep, or over 20 seconds since its last check. No other entry covers time after the last check.
+- A clock reading is rounded outward to milliseconds. If it was true when it was sent, it's still true as saved, even if it had to wait.
 
-In the office, the proofs go by the entries that could be read. **They take the dashboard's word for what was driving and what was rest.** Where they say what really happened, they also need the readings in use to be true, and `--drift` to be large enough.
+In the office, the proofs go by the entries that could be read. Where they say what really happened, they rely on what's taken for granted, which the last section lists.
 - A reading is ignored for its date exactly when it lies wholly outside the trusted days. It then counts as a heartbeat, so what it said can't affect the vote or any time that's shown.
 - The stretches cover the log in its recorded order, and each ends as the next begins.
 - Time counts as driving or rest exactly when that was the last duty given, and the log shows no restart, sleep, lost entry or step back in elapsed time since. With `--lapse`, it only counts up to the last entry that's within the lapse.
 - With `--lapse`, once a duty hasn't been given for that long, plus the drift, no more real time is credited to it until it's given again.
 - Each stretch really began, ended and lasted within its bounds.
 - If the recorder was on throughout a stretch, its length is no wider than its whole elapsed time, give or take the drift, rounded outward to milliseconds. That holds whatever the readings say.
+- Allowing for drift, and placing entries between readings, each give bounds that are as narrow as they can be, to a millisecond.
 - Each day's recorded driving, recorded rest and unknown time lie within its totals. Driving that no reading can date lies within the total below the report.
 - Every stretch but a long rest is in exactly one shift. Only long rests divide the shifts, and they keep their recorded order. A shift's driving and unknown time lie within its totals.
 - If a shift is `over`, the driving or the span in each `Over on` line really exceeded the limit, and came to at least the amount given. It had no room for a pause, however the unknown time was spent.
 - If a shift is `within`, it really kept the limit, even if all of its unknown time was driving, and whatever happened before or after the log. `within so far` says the same up to the log's last entry.
-- A driver whose last duty given is driving is never called ready. That's proved of the last duty that could be read. Nor is anyone called ready once the end of the log is found to be unreadable. Finding that is only tested.
-- A driver is called ready exactly when the end was found readable, that last duty is rest, and the last stretch is a long rest.
+- A driver is called ready exactly when the end of the log was found readable, the last duty that could be read is rest, and the last stretch is a long rest.
 - All of the time that `--ready` calls rested, up to the log's last entry, was recorded as rest, so none of it is unknown time. If the driver is ready, the rest really lasted as long as `--long-rest`. If not, `until` is never too early for a driver who rests from the last entry on.
-- `--ready` only gives a time to go if the rest still counts at the log's last entry, with no restart, sleep, lost entry or lapse since it was given. That entry may be the recorder's stop, and then the time won't come.
-- The search for neighboring readings over 366 days apart finds all of them and no others. Giving it the readings in use, and printing its warnings, is only tested.
+- `--ready` only gives a time to go if the rest still counts at the log's last entry, with no restart, sleep, lost entry or lapse since it was given.
+- The search for neighboring readings over 366 days apart finds all of them and no others.
 - In the tables, a time or an amount is rounded outward to whole seconds, and an amount is written as the right hours, minutes and seconds.
 
-Those proofs cover working out the answers. The steps on either side are only tested: reading the files, passing on the options, finding where a day begins, choosing the days and shifts to list, putting each number and verdict in its cell, writing dates, and rounding and wording the `--ready` line.
+## What's only tested
 
-They say that the bounds and verdicts are true, but an answer could be too cautious and still be true. So it's only tested that the other bounds are narrow, that good readings survive the vote, that an unbroken rest is found whole, and that a verdict is `unsure` only when it has to be. Just two steps are proved to be as narrow as they can be, to a millisecond: allowing for drift, and placing entries between readings. Nothing is proved of how long a run takes, or that it finishes.
+The proofs cover working out the answers, and not the steps on either side. Many of the tests use generated trips, which are saved to a simulated disk, so that what the commands print can be compared with what really happened. The trips have power cuts, clean stops, inexact sleep, wrong readings, lapses, lost and damaged entries, and missing startups.
 
-## What's only tested or checked
+These parts of the recorder are only tested:
+- Saved entries survive kills, power cuts and failing disks, and each line reads back as the same entry. The disk is simulated, but kills are tried on a real one too.
+- Requests and signals reach the recorder, and its answers come back, on a simulated kernel and a real one.
+- A change of duty is saved with its command's time, and no heartbeat or stop vouches for time in which a command was waiting or the socket was gone. The office's proofs take the entries' times as they find them.
+- The recorder only counts the checks that it really made, and can tell whether a reading waited through a sleep. Sleep is only tried on a simulated kernel.
 
-- Saved entries survive kills, power cuts and failing disks. That's tested on a simulated disk, and kills on a real one too.
-- A change of duty is saved with its command's time, and no heartbeat or stop vouches for time in which a command was waiting or the socket was gone. That's tested on generated calls, disk stalls and signals. The office's proofs take the entries' times as they find them.
-- Reading files in order, skipping damage and warning of it, where a day begins and which days are listed, writing dates, and putting each cell in its place are tested. Generated trips are saved to a simulated disk, and what the commands print is read back and compared with what really happened. They have power cuts, clean stops, inexact sleep, wrong readings, lost and damaged entries, and missing startups.
-- Turning `--trust-from` and `--trust-to` into times, counting the readings outside them, and passing the options on are tested. Generated trips are printed with trusted days and with lapses. Others have a receiver that's years out for some boots and right for others, and each day has to be true unless the office is warned.
-- That a verdict is `unsure` only when it should be, and that every piece that's over is named with its full amount, are tested against a slow model. Giving each column its options, choosing shifts by `--from` and `--to`, and filling in their rows and lines are tested on examples. The verdicts printed for generated trips are compared with what a driver really did, who drove, rested and worked in the unknown time.
-- That `--ready` only adds its line, whichever days are listed, and that the line shows the whole of the rest that ends the timeline, are tested on generated trips. So is noticing an unreadable end, with bytes changed, cut and added. The line's rounding and wording are tested on examples too.
-- Choosing which readings to outvote is tested against comparing every pair, and on generated trips whose receiver is always right, or mostly right in each startup. Every report and timeline also checks that the readings it uses can all be true, and would stop if they couldn't.
-- That a day's totals are just those of adding up every stretch is tested against a slow model. The report's speed is tested in the built program, on logs that are dated exactly, vaguely or not at all.
-- How narrow the other bounds are is tested on examples that were worked out by hand.
-- The proofs count whole milliseconds, so they leave out drift that comes to a fraction of one between two entries. That those fractions are allowed for in full is tested, on generated entries that are close together.
-- The socket and signals are tested on a simulated kernel and a real one. Sleep is only tested on a simulated one.
+So are these parts of the office's commands:
+- The files are read in order, damage is skipped, and an unreadable end is noticed.
+- The options are passed on, each day begins at the right time, and the right days and shifts are listed.
+- The warnings are complete and set the exit code. That includes counting the readings outside the trusted days, and searching just the readings in use for those over 366 days apart.
+- The vote agrees with comparing every pair of readings, and keeps the good ones if the receiver is mostly right in each startup. Every run also checks that the readings it uses can all be true, and would stop if they couldn't.
+- Drift that comes to a fraction of a millisecond between two entries is allowed for in full, though the proofs leave it out.
+- Dates are written correctly, each number and verdict is put in its cell, and the `--ready` line is rounded and worded correctly. `--ready` changes nothing else.
+
+An answer could be too cautious or too slow and still be true, so these are only tested too:
+- Bounds that aren't proved to be narrow match examples that were worked out by hand. A day's totals are just those of adding up every stretch.
+- An unbroken rest is found whole. A verdict is `unsure` only when it has to be, and every piece that's over is named with its full amount.
+- The built program is quick on large logs, whether they're dated exactly, vaguely or not at all. Nothing is proved of how long a run takes, or that it finishes.
 
 ## What's taken for granted
 
@@ -193,5 +198,5 @@ src/truth.stet says what the proofs assume of time, and a test checks that the g
 - A reading that isn't set aside is as accurate as it says, counting the time that its command takes to start.
 - Elapsed time is within `--drift` of real time, and within two more seconds where the recorder was off or entries are lost. Time is counted in whole milliseconds, so a bound can be out by a fraction of one for each boot.
 - The kernel counts sleep in the time since boot. A sleep that it measures as under half a second is taken for waking time.
-- The dashboard reports every change of duty. Driving that it never reports counts as the rest before it, even for `within` and `Ready`, unless `--lapse` cuts that off.
+- The dashboard reports every change of duty, since **the proofs take its word for what was driving and what was rest.** Driving that it never reports counts as the rest before it, even for `within` and `Ready`, unless `--lapse` cuts that off.
 - Each boot has its own ID, and the disk honors a sync. The checksums catch damage, but not forgery.
