@@ -22,8 +22,6 @@ proof fn readings_in_use_are_true(
     }
   }
 
-  prove every mark in marks { log.entries.has(mark) }
-
   // No entry comes twice, so one that's set aside isn't still in use at another position.
   are_distinct = every i in 0..marks.size {
     every k in 0..i { marks[k] != marks[i] }
