@@ -145,7 +145,7 @@ The last form comes ahead of all the others. It's for a newest file that has no 
 
 ## What's proved
 
-The compiler proves these of the recorder, for every input:
+These rules of the recorder are proved for every input:
 - The program can only add to a file, and never rewrites or removes one. It never reads the computer's date.
 - The recorder only counts a request as saved once its entry has been written and synced, and its answer names that entry.
 - The recorder saves that it was off whenever it checks and finds half a second of sleep, or over 20 seconds since its last check. No other entry covers time after the last check.
@@ -182,7 +182,7 @@ These parts of the recorder are only tested:
 So are these parts of the office's commands:
 - The files are read in order, damage is skipped, and an unreadable end is noticed.
 - The options are passed on, each day begins at the right time, and the right days and shifts are listed.
-- The warnings are complete and set the exit code. That includes counting the readings outside the trusted days, and searching just the readings in use for those over 366 days apart.
+- The warnings are printed, and set the exit code. That includes counting the readings outside the trusted days, and searching just the readings in use for those over 366 days apart.
 - The vote agrees with comparing every pair of readings, and keeps the good ones if the receiver is mostly right in each startup. Every run also checks that the readings it uses can all be true, and would stop if they couldn't.
 - Drift that comes to a fraction of a millisecond between two entries is allowed for in full, though the proofs leave it out.
 - Dates are written correctly, each number and verdict is put in its cell, and the `--ready` line is rounded and worded correctly. `--ready` changes nothing else.
